@@ -1,0 +1,21 @@
+# Notes
+
+## Open questions
+SPEC.md is a short brief. These are the readings that the program takes, for the owner to confirm.
+
+- **Do siblings run side by side?** Taken as no. A subtransaction runs its steps in order and waits
+  for each child, so "the revisions that its parent saw" has one meaning. Only orphans run beside
+  the live work. There's one change in a run.
+- **Must the vote wait for a vault that's away?** Taken as yes, even if the change needs no edit
+  from it. Nobody can tell a vault that's down from one that's cut off and still running an orphan.
+- **Is the whole change retried after a no?** Taken as no. Subtransactions are retried, but an
+  aborted change is reported and stays aborted.
+
+## Rules that must always hold
+1. An edit becomes permanent only if its subtransaction and every ancestor succeeded.
+2. The change lands on every vault or on none, and a change that lands has all of its edits.
+3. A failed branch restores exactly the revisions that its parent saw.
+4. A vault that lost needed tentative work in a crash votes no.
+5. Every orphan is stopped, and its edits are undone, before any vault votes.
+6. Once the faults are over, every vault learns the outcome. A change is aborted only if it failed,
+   its own vault crashed before deciding, or needed work was lost.
