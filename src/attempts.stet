@@ -1,0 +1,38 @@
+// The names of subtransactions, and the edits that they make.
+
+// One try at a task of the plan. Tries are numbered from 1.
+pub data Try { task: Size, number: Int }
+
+// One run of a subtransaction, named by the tries that lead to it from the top of the change. Any
+// vault can tell from two names whether one descends from the other, without asking anybody.
+pub data Attempt { path: List<Try> } where path.size > 0
+
+// The change itself, which is the plan's first task and is tried once.
+pub fn Attempt.root() -> Attempt { Attempt { path: [Try { task: 0, number: 1 }] } }
+
+pub fn Attempt.child(self, task: Size, number: Int) -> Attempt {
+  Attempt { path: @path + [Try { task, number }] }
+}
+
+// Whether this is `branch` itself, or one of its descendants.
+pub fn Attempt.is_within(self, branch: Attempt) -> Bool {
+  claim result
+    == (branch.path.size <= @path.size
+      and every depth in 0..branch.path.size { @path[depth] == branch.path[depth] })
+
+  branch.path.size <= @path.size and @path[..branch.path.size] == branch.path
+}
+
+pub data Revision { number: Int, design: Text }
+
+// A new revision of a part, and the attempt that made it.
+pub data Edit { author: Attempt, vault: Size, part: Text, revision: Revision }
+
+test "an attempt is within itself and its ancestors, and no others" {
+  first = Attempt.root().child(1, 1)
+  leaf = first.child(2, 1)
+  expect leaf.is_within(leaf) and leaf.is_within(first) and leaf.is_within(Attempt.root())
+  expect not first.is_within(leaf)
+  expect not leaf.is_within(Attempt.root().child(1, 2))
+  expect not leaf.is_within(Attempt.root().child(2, 1))
+}
