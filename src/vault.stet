@@ -4,9 +4,30 @@
 // removing a branch's edits is all that it takes to restore what its parent saw.
 import ./attempts { Attempt, Edit, Revision }
 
+// How far a vault has come in committing the change.
+pub type Stage =
+  | open                  // It takes work.
+  | swept                 // Its orphans are gone, and it takes no more work.
+  | prepared(List<Edit>)  // It voted yes, and can commit these edits whatever happens.
+  | committed(List<Edit>)
+  | aborted
+
+// What the coordinator asks. A request may arrive late, or more than once.
+pub type Request =
+  | sweep
+  | prepare(needed: List<Edit>)  // The surviving edits that this vault should be holding.
+  | commit
+  | abort
+
+pub type Reply = swept | yes | no | done
+
 pub type Vault {
+  // These are on disk.
   pub readonly id: Size,
   pub readonly permanent: Map<Text, Revision>,
+  pub readonly stage: Stage = :open,
+
+  // These are in memory, so a crash loses them.
   pub readonly tentative: List<Edit> = [],
   pub readonly canceled: Set<Attempt> = Set(),  // The branches that are known to have failed.
 }
@@ -33,7 +54,7 @@ pub fn Vault.visible(self, part: Str) -> Revision {
 
 // Makes the next revision of a part, tentatively.
 pub fn Vault.revise(edit self, author: Attempt, part: Str, design: Str) -> Edit {
-  require @permanent.has(part), not @is_canceled(author)
+  require @stage is :open, @permanent.has(part), not @is_canceled(author)
 
   claim result.author == author and result.part == part and result.revision.design == design
   claim result.revision.number == (old self).visible(part).number + 1
@@ -48,10 +69,113 @@ pub fn Vault.revise(edit self, author: Attempt, part: Str, design: Str) -> Edit 
 // Undoes the edits of a failed branch and its descendants, and returns them.
 pub fn Vault.cancel(edit self, branch: Attempt) -> List<Edit> {
   claim @tentative == (old @tentative).filter(made => not made.author.is_within(branch))
-  claim @canceled.has(branch) and identical(@permanent, old @permanent)
+  claim @canceled.has(branch) and @stage == old @stage and identical(@permanent, old @permanent)
 
   undone = @tentative.filter(made => made.author.is_within(branch))
   @tentative.retain(made => not made.author.is_within(branch))
   @canceled.add(branch)
   undone
+}
+
+pub fn Vault.crash(edit self) {
+  claim @tentative.is_empty()
+  claim @stage == old @stage and identical(@permanent, old @permanent)
+
+  @tentative.clear()
+  @canceled.clear()
+}
+
+// Whether a coordinator that follows the rules could have sent this request by now.
+pub fn Vault.expects(self, request: Request) -> Bool {
+  match request {
+    :sweep => true
+    :prepare(_) => @stage is not :open
+    :commit => @stage is :prepared(_) | :committed(_)
+    :abort => @stage is not :committed(_)
+  }
+}
+
+// The vault's side of the commit. It must already have heard of the coordinator's canceled
+// branches.
+pub fn Vault.answer(edit self, request: Request) -> Reply {
+  require @expects(request)
+
+  // A vault votes yes exactly when it holds the needed edits and no others.
+  claim if request is :prepare(needed) and old @stage is :swept {
+    if old @tentative == needed {
+      result == :yes and @stage == :prepared(needed)
+    } else {
+      result == :no and @stage == :aborted
+    }
+  }
+
+  // So one that has lost a needed edit votes no.
+  claim if request is :prepare(needed) and old @stage is :swept {
+    every made in needed { (old @tentative).has(made) or result == :no }
+  }
+
+  // Only a commit changes a permanent revision, and it installs just what was prepared.
+  claim if request is :commit and old @stage is :prepared(edits) {
+    @stage == :committed(edits) and is_installed(old @permanent, edits, @permanent)
+  } else {
+    identical(@permanent, old @permanent)
+  }
+
+  match request {
+    :sweep => {
+      if @stage is :open { @stage = :swept }
+      :swept
+    }
+    :prepare(needed) => {
+      if @stage is :swept {
+        @stage = if @tentative == needed { :prepared(needed) } else { :aborted }
+        @tentative.clear()
+      }
+
+      if @stage is :aborted { :no } else { :yes }
+    }
+    :commit => {
+      if @stage is :prepared(edits) {
+        install(edit @permanent, edits)
+        @stage = :committed(edits)
+      }
+
+      :done
+    }
+    :abort => {
+      @stage = :aborted
+      @tentative.clear()
+      :done
+    }
+  }
+}
+
+fn install(edit parts: Map<Text, Revision>, edits: [Edit]) {
+  claim is_installed(old parts, edits, parts)
+
+  for at, made in edits {
+    invariant is_installed(old parts, edits[..at], parts)
+
+    parts[made.part] = made.revision
+  }
+}
+
+// Each part has the revision of its last edit, or else the one that it had before.
+pub spec fn is_installed(
+  before: Map<Text, Revision>,
+  edits: [Edit],
+  after: Map<Text, Revision>,
+) -> Bool {
+  every part: Text {
+    after.get(part) == last_revision(edits, part, before.get(part))
+  }
+}
+
+pub spec fn last_revision(edits: [Edit], part: Text, before: Revision?) -> Revision? {
+  last = edits.last() else return before
+  if last.part == part {
+    last.revision
+  } else {
+    last_revision(edits[..edits.size - 1], part, before)
+  }
 }

@@ -36,3 +36,56 @@ test "canceling a branch covers its descendants, but not its siblings or its nex
   expect not vault.is_canceled(root) and not vault.is_canceled(spur)
   expect not vault.is_canceled(root.child(1, 2))
 }
+
+fn Vault.vote(edit self, needed: [Edit]) -> Reply {
+  expect @answer(:sweep) == :swept
+  @answer(:prepare(needed))
+}
+
+test "a yes survives a crash, and a commit makes the last edit of each part permanent" {
+  var vault = gears()
+  needed = [vault.revise(root, "sun", "hardened"), vault.revise(spur, "sun", "spur")]
+  expect vault.vote(needed) == :yes
+  expect vault.permanent == gears().permanent
+
+  vault.crash()
+  expect vault.answer(:prepare(needed)) == :yes
+  expect vault.answer(:commit) == :done
+  expect vault.permanent["sun"] == Revision { number: 5, design: "spur" }
+  expect vault.permanent["ring"] == Revision { number: 7, design: "iron" }
+}
+
+test "a vault that lost a needed edit votes no, even if later work is intact" {
+  var vault = gears()
+  lost = vault.revise(root, "sun", "hardened")
+  vault.crash()
+  kept = vault.revise(spur, "ring", "spur")
+  expect vault.vote([lost, kept]) == :no
+  expect vault.answer(:prepare([lost, kept])) == :no
+}
+
+test "a vault that lost only a failed branch's edit votes yes" {
+  var vault = gears()
+  _ = vault.revise(helical, "sun", "helical")
+  vault.crash()
+  expect vault.vote([vault.revise(spur, "sun", "spur")]) == :yes
+}
+
+test "a vault that holds an edit which nobody handed up votes no" {
+  var vault = gears()
+  _ = vault.revise(helical, "sun", "helical")
+  expect vault.vote([]) == :no
+}
+
+test "late requests change nothing once the outcome is known" {
+  var vault = gears()
+  needed = [vault.revise(root, "sun", "hardened")]
+  expect vault.vote(needed) == :yes
+  outcome = each(Request.commit, Request.abort)
+  _ = vault.answer(outcome)
+  settled = copy vault
+
+  _ = vault.answer(each(Request.sweep, Request.prepare(needed), outcome))
+  expect vault == settled
+  expect (vault.permanent == gears().permanent) == (outcome is :abort)
+}
