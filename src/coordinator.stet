@@ -1,0 +1,91 @@
+// The rules by which the change's own vault commits it. There are three rounds, and each waits for
+// every vault: the sweep for orphans, the vote, and the announcement of the decision.
+import ./attempts { Edit }
+import ./vault { Reply, Request }
+
+pub type Decision = commit(List<Edit>) | abort(AbortReason)
+pub type AbortReason = change_failed | coordinator_crashed | voted_no(vault: Size)
+
+// Only a decision is on disk.
+pub type Phase =
+  | working
+  | sweeping(surviving: List<Edit>)
+  | voting(surviving: List<Edit>)
+  | decided(Decision)
+
+pub type Coordinator {
+  pub readonly phase: Phase = :working,
+  pub readonly answered: List<Bool>,  // Whether each vault has answered in this round.
+}
+
+pub fn Coordinator.new(vault_count: Size) -> Coordinator {
+  Coordinator { answered: List.filled(vault_count, false) }
+}
+
+// The top of the change has succeeded, and these edits were handed up to it.
+pub fn Coordinator.succeed(edit self, surviving: [Edit]) {
+  require @phase is :working
+
+  @begin(:sweeping(surviving))
+}
+
+pub fn Coordinator.give_up(edit self) {
+  require @phase is :working
+
+  @begin(:decided(:abort(:change_failed)))
+}
+
+// What to send to a vault, again and again until it answers.
+pub fn Coordinator.request_for(self, vault: Size) -> Request? {
+  require vault < @answered.size
+
+  if @answered[vault] { return none }
+  match @phase {
+    :working => none
+    :sweeping(_) => :sweep
+    :voting(surviving) => :prepare(surviving.filter(made => made.vault == vault))
+    :decided(:commit(_)) => :commit
+    :decided(:abort(_)) => :abort
+  }
+}
+
+// Returns true if the reply began a new round. A reply to an earlier round is ignored.
+pub fn Coordinator.hear(edit self, vault: Size, reply: Reply) -> Bool {
+  require vault < @answered.size
+
+  claim if old @phase is :decided(_) { @phase == old @phase }
+
+  match @phase {
+    :sweeping(surviving) if reply is :swept => {
+      @answered[vault] = true
+      if @answered.has(false) { return false }
+      @begin(:voting(surviving))
+    }
+    :voting(surviving) if reply is :yes => {
+      @answered[vault] = true
+      if @answered.has(false) { return false }
+      @begin(:decided(:commit(surviving)))
+    }
+    :voting(_) if reply is :no => @begin(:decided(:abort(:voted_no(vault))))
+    :decided(_) if reply is :done => {
+      @answered[vault] = true
+      return false
+    }
+    else => return false
+  }
+
+  true
+}
+
+// After a crash, a decision stands and is announced again. With none on disk, no vault can have
+// been told to commit, so it's safe to abort.
+pub fn Coordinator.restart(edit self) {
+  claim if old @phase is :decided(_) { @phase == old @phase } else { @phase is :decided(:abort(_)) }
+
+  @begin(if @phase is :decided(_) { @phase } else { :decided(:abort(:coordinator_crashed)) })
+}
+
+fn Coordinator.begin(edit self, take phase: Phase) {
+  @phase = phase
+  @answered = List.filled(@answered.size, false)
+}

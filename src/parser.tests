@@ -1,0 +1,75 @@
+const vaults = """
+  vault gears
+    part sun r3 spur, 24 teeth
+  vault shafts
+    part input r1 solid
+
+  """
+
+test "every kind of line is read" {
+  plan = parse(
+    vaults + """
+      # A comment, and then a blank line.
+
+      change gearbox on gears
+          try hollow on shafts
+            edit input  hollow,   #2 bore
+            try check on gears
+            reject it whirls
+          or keep on shafts
+          work 20
+      crash shafts at 5 for 10
+      isolate gears at 0 for 4294967295
+      """
+  )
+
+  expect plan.vaults.map(vault => vault.name) == ["gears", "shafts"]
+  expect plan.vaults[0].parts["sun"] == Revision { number: 3, design: "spur, 24 teeth" }
+  expect plan.tasks == [
+    Task { name: "gearbox", vault: 0, steps: [:call([1, 3]), :work(20)] },
+    Task {
+      name: "hollow",
+      vault: 1,
+      steps: [:revise("input", "hollow, #2 bore"), :call([2]), :reject("it whirls")],
+    },
+    Task { name: "check", vault: 0 },
+    Task { name: "keep", vault: 1 },
+  ]
+  expect plan.outages == [
+    Outage { kind: :crash, vault: 1, start: 5, length: 10 },
+    Outage { kind: :isolate, vault: 0, start: 0, length: 4294967295 },
+  ]
+}
+
+// What's wrong with these lines, which are numbered from 1.
+fn problem(lines: Str) -> Text {
+  _ = parse(vaults + lines) catch e {
+    return if e is :bad_line(number, message) { "{number - 4}: {message}" } else { "no change" }
+  }
+
+  "nothing"
+}
+
+test problem {
+  ""                                        => "no change"
+  "change c on gears\r\n  work 1\r\n"       => "nothing"
+  "vault gears"                             => "1: there's already a vault named gears"
+  "  part sun r1 x"                         => "1: gears already has a part named sun"
+  "  part pin r1"                           => "1: expected `part NAME REVISION DESIGN`"
+  "  part pin r-1 x"                        => "1: expected a revision from r0 to r4294967295, but found r-1"
+  "change c on cases"                       => "1: no vault named cases is declared above"
+  "change c on gears\nchange d on gears"    => "2: a plan has only one change"
+  "change c on gears\n  edit pin x"         => "2: no part named pin is declared above"
+  "change c on gears\n  edit input x"       => "2: input is in shafts, so edit it under `try NAME on shafts`"
+  "change c on gears\n  or d on gears"      => "2: `or` has to follow a `try` or another `or`"
+  "change c on gears\n  work 4294967296"    => "2: expected milliseconds from 0 to 4294967295, but found 4294967296"
+  "change c on gears\n\twork 1"             => "2: indent with spaces only"
+  "change c on gears\n  work 1\n    work 1" => "3: this line's indent doesn't match the lines above it"
+  "change c on gears\n  work 1\n work 1"    => "3: this line's indent doesn't match the lines above it"
+  "crash gears at 1 for 1\n  work 1"        => "2: this line's indent doesn't match the lines above it"
+}
+
+test "an unknown line is told what may stand there" {
+  expect problem("work 1").starts_with("1: expected `vault NAME`")
+  expect problem("change c on gears\n  reject").starts_with("2: expected `edit PART DESIGN`")
+}

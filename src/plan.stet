@@ -1,0 +1,34 @@
+// A change tree, the vaults that it runs on, and the outages that it has to get through.
+import ./attempts { Attempt, Revision }
+
+// Simulated time, in milliseconds.
+pub type Millis = u32
+
+pub data Plan {
+  vaults: List<VaultPlan> = [],
+  tasks: List<Task> = [],  // The first is the change itself.
+  outages: List<Outage> = [],
+}
+
+pub data VaultPlan { name: Text, parts: Map<Text, Revision> = Map() }
+
+// What a subtransaction does. It runs on one vault, and takes its steps in order.
+pub data Task { name: Text, vault: Size, steps: List<Step> = [] }
+
+pub type Step =
+  | revise(part: Text, design: Text)
+  | work(Millis)
+  | reject(reason: Text)
+  | call(alternatives: List<Size>)  // Runs these tasks in turn, until one succeeds.
+
+pub data Outage { kind: OutageKind, vault: Size, start: Millis, length: Millis }
+
+// A crash loses the vault's memory. An isolated vault keeps running, but off the network.
+pub type OutageKind = crash | isolate
+
+pub fn Plan.task_of(self, attempt: Attempt) -> read Task {
+  @tasks[attempt.path[attempt.path.size - 1].task]
+}
+
+// The vault that runs the top of the change, and coordinates its commit.
+pub fn Plan.home(self) -> Size { @tasks[0].vault }
