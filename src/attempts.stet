@@ -14,6 +14,12 @@ pub fn Attempt.child(self, task: Size, number: Int) -> Attempt {
   Attempt { path: @path + [Try { task, number }] }
 }
 
+pub fn Attempt.parent(self) -> Attempt? {
+  if @path.size == 1 { none } else { Attempt { path: @path[..@path.size - 1] } }
+}
+
+pub fn Attempt.last_try(self) -> Try { @path[@path.size - 1] }
+
 // Whether this is `branch` itself, or one of its descendants.
 pub fn Attempt.is_within(self, branch: Attempt) -> Bool {
   claim result

@@ -26,9 +26,7 @@ pub data Outage { kind: OutageKind, vault: Size, start: Millis, length: Millis }
 // A crash loses the vault's memory. An isolated vault keeps running, but off the network.
 pub type OutageKind = crash | isolate
 
-pub fn Plan.task_of(self, attempt: Attempt) -> read Task {
-  @tasks[attempt.path[attempt.path.size - 1].task]
-}
+pub fn Plan.task_of(self, attempt: Attempt) -> read Task { @tasks[attempt.last_try().task] }
 
 // The vault that runs the top of the change, and coordinates its commit.
 pub fn Plan.home(self) -> Size { @tasks[0].vault }

@@ -1,0 +1,40 @@
+// What nodes say to each other, and what a node asks of the world around it.
+import ./attempts { Attempt, Edit }
+import ./plan { Millis }
+
+pub data Packet {
+  from: Size,
+  to: Size,
+  // Every failed branch that the sender knows of. So news of a failure reaches a vault no later
+  // than any work that comes after it, and that work never sees the failed branch's edits.
+  canceled: Set<Attempt>,
+  message: Message,
+}
+
+pub type Message =
+  | run(Attempt)  // Starts the attempt. A repeat only asks how it's doing.
+  | status(Attempt, Status)
+
+pub type Status = running | succeeded(List<Edit>) | failed(Failure)
+
+pub type Failure =
+  | rejected(reason: Text)
+  | out_of_alternatives
+  | lost     // Its vault crashed.
+  | silent   // Its vault stopped answering, so it may still be running.
+  | refused  // It was canceled, or its vault was closed to work, before it could report.
+
+pub type Timer = resume(Attempt) | probe(child: Attempt)
+
+pub type Effect = send(Packet) | set_timer(delay: Millis, Timer) | note(Event)
+
+// These are only for the person who's watching. No rule depends on one.
+pub type Event =
+  | started(Attempt)
+  | revised(Edit)
+  | succeeded(Attempt)
+  | failed(Attempt, Failure)
+  | adopted(child: Attempt)           // Its parent took over its edits.
+  | gave_up(child: Attempt, Failure)  // Its parent canceled it.
+  | orphan_stopped(Attempt)
+  | undone(Edit)
