@@ -23,6 +23,8 @@ pub type Step =
 
 pub data Outage { kind: OutageKind, vault: Size, start: Millis, length: Millis }
 
+pub fn Outage.end(self) -> Int { Int(@start) + @length }
+
 // A crash loses the vault's memory. An isolated vault keeps running, but off the network.
 pub type OutageKind = crash | isolate
 
