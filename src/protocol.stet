@@ -1,6 +1,8 @@
 // What nodes say to each other, and what a node asks of the world around it.
 import ./attempts { Attempt, Edit }
+import ./coordinator { Decision }
 import ./plan { Millis }
+import ./vault { Reply, Request }
 
 pub data Packet {
   from: Size,
@@ -14,6 +16,8 @@ pub data Packet {
 pub type Message =
   | run(Attempt)  // Starts the attempt. A repeat only asks how it's doing.
   | status(Attempt, Status)
+  | request(Request)
+  | reply(Reply)
 
 pub type Status = running | succeeded(List<Edit>) | failed(Failure)
 
@@ -24,7 +28,7 @@ pub type Failure =
   | silent   // Its vault stopped answering, so it may still be running.
   | refused  // It was canceled, or its vault was closed to work, before it could report.
 
-pub type Timer = resume(Attempt) | probe(child: Attempt)
+pub type Timer = resume(Attempt) | probe(child: Attempt) | remind
 
 pub type Effect = send(Packet) | set_timer(delay: Millis, Timer) | note(Event)
 
@@ -38,3 +42,11 @@ pub type Event =
   | gave_up(child: Attempt, Failure)  // Its parent canceled it.
   | orphan_stopped(Attempt)
   | undone(Edit)
+  | swept
+  | voted_yes
+  | voted_no
+  | decided(Decision)
+  | committed
+  | aborted
+  | crashed
+  | restarted

@@ -2,7 +2,7 @@
 import ./attempts { Attempt, Edit }
 import ./plan { Millis, Plan }
 import ./protocol { Effect, Failure, Message, Packet, Status }
-import ./vault { Vault }
+import ./vault { Reply, Request, Vault }
 
 // A parent asks after its child this many times, with no answer, before it gives up.
 const probes_per_timeout = 5
@@ -52,6 +52,26 @@ pub fn Worker.cancel(edit self, branch: Attempt, edit out: List<Effect>) {
 
   @running.retain((attempt, _) => not attempt.is_within(branch))
   for made in @vault.cancel(branch).reversed() { out.push(:note(:undone(made))) }
+}
+
+// The coordinator speaks only once the top of the change has ended, so whatever still runs is an
+// orphan.
+pub fn Worker.answer(edit self, request: Request, edit out: List<Effect>) -> Reply {
+  for attempt, _ in @running { out.push(:note(:orphan_stopped(attempt))) }
+  @running.clear()
+
+  before = copy @vault.stage
+  reply = @vault.answer(request)
+  if @vault.stage != before {
+    out.push(:note(match request {
+      :sweep => :swept
+      :prepare(_) => if reply is :yes { :voted_yes } else { :voted_no }
+      :commit => :committed
+      :abort => :aborted
+    }))
+  }
+
+  reply
 }
 
 pub fn Worker.crash(edit self) {

@@ -1,0 +1,108 @@
+// One server. It knows only its own state and the packets that reach it, and it has no clock: each
+// method takes one thing that happened, and adds to `out` what the node wants done.
+import ./attempts { Attempt }
+import ./coordinator { Coordinator }
+import ./plan { Millis, Plan }
+import ./protocol { Effect, Packet, Status, Timer }
+import ./worker { Patience, Worker }
+
+pub type Node {
+  pub readonly worker: Worker,
+  pub readonly coordinator: Coordinator?,  // Only the change's own vault has one.
+  resend_interval: Millis,
+}
+
+pub fn Node.new(plan: Frozen<Plan>, id: Size, patience: Patience) -> Node {
+  Node {
+    worker: Worker.new(plan, id, patience),
+    coordinator: if id == plan.home() { Coordinator.new(plan.vaults.size) } else { none },
+    resend_interval: patience.resend_interval(),
+  }
+}
+
+pub fn Node.begin_change(edit self, edit out: List<Effect>) {
+  require @coordinator is not none
+
+  @worker.run(Attempt.root(), edit out)
+}
+
+pub fn Node.receive(edit self, packet: Packet, edit out: List<Effect>) {
+  // This comes first, so that the message never meets a failed branch's work.
+  for branch in packet.canceled { @worker.cancel(branch, edit out) }
+
+  match packet.message {
+    :run(attempt) => @worker.run(attempt, edit out)
+    :status(attempt, status) if attempt == Attempt.root() => @end_work(status, edit out)
+    :status(child, status) => @worker.hear(child, status, edit out)
+    :request(request) => {
+      reply = @worker.answer(request, edit out)
+      @worker.send(packet.from, :reply(reply), edit out)
+    }
+    :reply(reply) => {
+      edit coordinator = @coordinator else panic("only a coordinator gets replies")
+      if coordinator.hear(packet.from, reply) {
+        @note_decision(edit out)
+        _ = @send_requests(edit out)
+      }
+    }
+  }
+}
+
+pub fn Node.wake(edit self, timer: Timer, edit out: List<Effect>) {
+  match timer {
+    :resume(attempt) => @worker.resume(attempt, edit out)
+    :probe(child) => @worker.probe(child, edit out)
+    :remind => @remind(edit out)
+  }
+}
+
+// The node loses its memory. Its timers go too, which is up to the caller.
+pub fn Node.crash(edit self, edit out: List<Effect>) {
+  @worker.crash()
+  out.push(:note(:crashed))
+}
+
+pub fn Node.restart(edit self, edit out: List<Effect>) {
+  out.push(:note(:restarted))
+  edit coordinator = @coordinator else return
+  had_decided = coordinator.phase is :decided(_)
+  coordinator.restart()
+  if not had_decided { @note_decision(edit out) }
+  @remind(edit out)
+}
+
+// Begins the commit, or the abort, once the top of the change has ended.
+fn Node.end_work(edit self, status: Status, edit out: List<Effect>) {
+  edit coordinator = @coordinator else panic("the change reports to its coordinator")
+  if coordinator.phase is not :working { return }
+  match status {
+    :running => return
+    :succeeded(surviving) => coordinator.succeed(surviving)
+    :failed(_) => coordinator.give_up()
+  }
+
+  @note_decision(edit out)
+  @remind(edit out)
+}
+
+fn Node.note_decision(self, edit out: List<Effect>) {
+  if @coordinator?.phase is some(:decided(decision)) { out.push(:note(:decided(decision))) }
+}
+
+// Keeps asking, through every round, until each vault has the outcome.
+fn Node.remind(self, edit out: List<Effect>) {
+  if @send_requests(edit out) { out.push(:set_timer(@resend_interval, :remind)) }
+}
+
+// Returns false if no vault has anything left to answer.
+fn Node.send_requests(self, edit out: List<Effect>) -> Bool {
+  coordinator = @coordinator else panic("only a coordinator sends requests")
+  var has_sent = false
+  for vault in 0..coordinator.answered.size {
+    request = coordinator.request_for(vault) else continue
+    @worker.send(vault, :request(request), edit out)
+    has_sent = true
+  }
+
+  has_sent
+}

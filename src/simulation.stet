@@ -1,0 +1,102 @@
+// Runs a plan's nodes on the simulated network, in simulated time, until nothing is left to happen.
+import ./coordinator { Decision }
+import ./network { Conditions, Network }
+import ./node { Node }
+import ./plan { Plan }
+import ./protocol { Effect, Event, Packet, Timer }
+import ./vault { Vault }
+import ./worker { Patience }
+
+pub data Outcome { decision: Decision, vaults: List<Vault>, log: List<Entry> }
+pub data Entry { time: Int, vault: Size, event: Event }
+
+type Happening =
+  | arrival(Packet)
+  | alarm(Timer, boot: Size)  // It rings only if the node hasn't crashed since it was set.
+  | crash
+  | restart
+
+// Things that are due at the same time happen in the order that they were scheduled.
+data Scheduled { time: Int, order: Size, vault: Size, happening: Happening }
+
+fn is_earlier(a: Scheduled, b: Scheduled) -> Bool { (a.time, a.order) < (b.time, b.order) }
+
+// Crashes may overlap, and then the machine is down until the last of them ends.
+data Machine { node: Node, boot: Size = 0, crashes_in_progress: Size = 0 }
+
+type Simulation {
+  machines: List<Machine>,
+  network: Network,
+  now: Int = 0,
+  agenda: Heap<Scheduled> = Heap(),
+  scheduled_count: Size = 0,
+  log: List<Entry> = [],
+}
+
+pub fn run(plan: Plan, conditions: Conditions, patience: Patience) -> Outcome {
+  shared_plan = Frozen.of(plan)
+  var simulation = Simulation {
+    machines: List.filled_by(plan.vaults.size, id => Machine {
+      node: Node.new(shared_plan, id, patience),
+    }),
+    network: Network.new(conditions, plan.outages),
+  }
+
+  for outage in plan.outages.filter(outage => outage.kind is :crash) {
+    simulation.schedule(outage.start, outage.vault, :crash)
+    simulation.schedule(outage.end(), outage.vault, :restart)
+  }
+
+  var effects = List<Effect>()
+  simulation.machines[plan.home()].node.begin_change(edit effects)
+  simulation.carry_out(plan.home(), effects)
+  while simulation.agenda.pop(is_earlier) is some(next) {
+    simulation.now = next.time
+    simulation.carry_out(next.vault, simulation.machines[next.vault].undergo(next.happening))
+  }
+
+  some(:decided(decision)) = simulation.machines[plan.home()].node.coordinator?.phase else {
+    panic("a coordinator keeps a timer until it has decided")
+  }
+
+  vaults = simulation.machines.map(machine => machine.node.worker.vault)
+  Outcome { decision, vaults, log: simulation.log }
+}
+
+fn Machine.undergo(edit self, happening: Happening) -> List<Effect> {
+  var effects = List<Effect>()
+  is_up = @crashes_in_progress == 0
+  match happening {
+    :arrival(packet) => if is_up { @node.receive(packet, edit effects) }
+    :alarm(timer, boot) => if boot == @boot { @node.wake(timer, edit effects) }
+    :crash => {
+      if is_up { @node.crash(edit effects) }
+      @boot += 1
+      @crashes_in_progress += 1
+    }
+    :restart => {
+      @crashes_in_progress -= 1
+      if @crashes_in_progress == 0 { @node.restart(edit effects) }
+    }
+  }
+
+  effects
+}
+
+fn Simulation.carry_out(edit self, vault: Size, take effects: List<Effect>) {
+  for effect in take effects {
+    match take effect {
+      :send(packet) => for time in @network.arrivals(vault, packet.to, @now) {
+        @schedule(time, packet.to, :arrival(packet))
+      }
+      :set_timer(delay, timer) =>
+        @schedule(@now + delay, vault, :alarm(timer, @machines[vault].boot))
+      :note(event) => @log.push(Entry { time: @now, vault, event })
+    }
+  }
+}
+
+fn Simulation.schedule(edit self, time: Int, vault: Size, take happening: Happening) {
+  @agenda.push(Scheduled { time, order: @scheduled_count, vault, happening }, is_earlier)
+  @scheduled_count += 1
+}

@@ -1,0 +1,80 @@
+import ./attempts { Attempt }
+import ./parser
+
+// The change edits a gear, and then has the shafts vault run a child on the housings vault.
+const plan_text = """
+  vault gears
+    part sun r3 spur
+  vault shafts
+    part input r1 solid
+  vault housings
+    part case r7 cast
+  change gearbox on gears
+    edit sun helical
+    try shaft on shafts
+      edit input hollow
+      try bore on housings
+        edit case bored
+        work 500
+    work 100
+
+  """
+
+const unchanged: List<Text> = ["r3 spur", "r1 solid", "r7 cast"]
+const changed: List<Text> = ["r4 helical", "r2 hollow", "r8 bored"]
+
+fn run_with(outages: Str) -> Outcome {
+  run(parser.parse(plan_text + outages), Conditions { max_delay: 1 }, Patience {})
+}
+
+fn Outcome.revisions(self) -> List<Text> {
+  @vaults.flat_map(vault => vault.permanent.map((_, it) => "r{it.number} {it.design}"))
+}
+
+fn Outcome.time_of(self, vault: Size, event: Event) -> Int? {
+  @log.first_where(entry => entry.vault == vault and entry.event == event)?.time
+}
+
+test "a change commits on every vault" {
+  outcome = run_with("")
+  expect outcome.decision is :commit(edits) and edits.size == 3
+  expect outcome.revisions() == changed
+}
+
+test "a crash orphans a grandchild, which is stopped before the retry edits the same part" {
+  outcome = run_with("crash shafts at 50 for 10")
+  orphan = Attempt.root().child(1, 1).child(2, 1)
+
+  // The probe at 80 takes four hops: to shafts, back as lost, out as a retry, and on to housings.
+  expect outcome.time_of(2, :orphan_stopped(orphan)) == 84
+  expect outcome.revisions() == changed
+}
+
+test "a vault that lost a finished child's edit votes no" {
+  outcome = run_with("crash housings at 550 for 10")
+  expect outcome.decision == :abort(:voted_no(2)) and outcome.revisions() == unchanged
+}
+
+test "a vault that crashes after its yes still commits" {
+  voted = run_with("").time_of(2, :voted_yes) else panic("it votes")
+  outcome = run_with("crash housings at {voted + 1} for 1000")
+  expect outcome.time_of(2, :committed) is some(time) and time > voted + 1000
+  expect outcome.revisions() == changed
+}
+
+test "a crash of the change's own vault aborts it, and stops its orphans" {
+  outcome = run_with("crash gears at 50 for 10")
+  expect outcome.decision == :abort(:coordinator_crashed) and outcome.revisions() == unchanged
+  expect outcome.log.count(entry => entry.event is :orphan_stopped(_)) == 2
+}
+
+test "a change fails when a vault is away for all of its tries" {
+  outcome = run_with("{each("crash", "isolate")} shafts at 0 for 5000")
+  expect outcome.decision == :abort(:change_failed) and outcome.revisions() == unchanged
+  expect outcome.vaults.all(vault => vault.stage is :aborted)
+}
+
+test "a vault stays down until the last of its overlapping crashes ends" {
+  outcome = run_with("crash shafts at 0 for 100\ncrash shafts at 20 for 30")
+  expect outcome.time_of(1, :restarted) == 100 and outcome.revisions() == changed
+}
