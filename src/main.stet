@@ -18,6 +18,7 @@ data Options {
   duplicates: Percent = 0,  // the percentage of packets that are sent twice
   timeout: Timeout = 200,   // how many milliseconds a parent waits on a silent vault
   tries: Tries = 3,         // how often to try a subtransaction that crashes or goes silent
+  trace: Bool,              // first print what each vault did, in order
 }
 
 Options is cli.Cli { file as "PLAN" }
@@ -58,7 +59,10 @@ fn main() -> u8 {
 
   patience = Patience { timeout: options.timeout, tries: options.tries }
   outcome = simulation.run(plan, conditions, patience)
-  io.with_stdout(add => add(report.summary(plan, outcome))) catch e {
+  io.with_stdout(add => {
+    if options.trace { add(report.timeline(plan, outcome) + "\n") }
+    add(report.summary(plan, outcome))
+  }) catch e {
     return complain(:output_lost, "the output is incomplete: {e.text()}")
   }
 

@@ -108,3 +108,29 @@ test "a plan may have a byte-order mark, but can't send escapes to the terminal"
     expect result.exit_code == 0 and not result.stdout.contains("\u{1b}")
   })
 }
+
+test "--trace prints a timeline before the report" with scenarios {
+  timeline = """
+      0 ms  housings  starts light-gearbox
+      1 ms  gears     starts light-gearbox/lighten
+      1 ms  gears     makes pinion r4: spur, 18 teeth, webbed
+      1 ms  gears     finishes light-gearbox/lighten
+      2 ms  housings  takes over the edits of light-gearbox/lighten
+      2 ms  housings  makes case r8: aluminium
+    100 ms  gears     crashes
+    150 ms  gears     restarts
+    302 ms  housings  finishes light-gearbox
+    302 ms  housings  has no orphans left, and takes no more work
+    303 ms  gears     has no orphans left, and takes no more work
+    304 ms  housings  votes yes
+    305 ms  gears     votes no
+    306 ms  housings  decides to abort
+    306 ms  housings  aborts
+    """
+  with_tool(() => {
+    expect run_command("lost-work --trace --delay 1").stdout == "{timeline}\n\n{lost_work_report}"
+    expect run_command("gearbox --trace").stdout.contains(
+      "housings  stops the orphan quiet-gearbox/stiffen/seats\n302 ms  housings  undoes case r9\n"
+    )
+  })
+}

@@ -3,7 +3,7 @@ import unicode
 import ./attempts { Attempt, Edit }
 import ./coordinator { Decision }
 import ./plan { Plan }
-import ./protocol { Failure }
+import ./protocol { Event, Failure }
 import ./simulation { Outcome }
 
 type Row = List<Text>
@@ -22,6 +22,37 @@ pub fn summary(plan: Plan, outcome: Outcome) -> Text {
     + section("Orphans stopped", orphan_rows(plan, outcome))
     + section("Surviving edits", edit_rows)
     + section("Part revisions", revision_rows(plan, outcome))
+}
+
+// Everything that happened, in order.
+pub fn timeline(plan: Plan, outcome: Outcome) -> Text {
+  rows: List<Row> = outcome.log.map(entry => {
+    ["{entry.time} ms", plan.vaults[entry.vault].name, describe(plan, entry.event)]
+  })
+
+  unicode.format_table(rows, [:right])
+}
+
+fn describe(plan: Plan, event: Event) -> Text {
+  match event {
+    :started(attempt) => "starts {label(plan, attempt)}"
+    :revised(made) => "makes {made.part} r{made.revision.number}: {made.revision.design}"
+    :succeeded(attempt) => "finishes {label(plan, attempt)}"
+    :failed(attempt, failure) => "fails {label(plan, attempt)} ({explain(plan, attempt, failure)})"
+    :adopted(child) => "takes over the edits of {label(plan, child)}"
+    :gave_up(child, failure) => "cancels {label(plan, child)} ({explain(plan, child, failure)})"
+    :orphan_stopped(orphan) => "stops the orphan {label(plan, orphan)}"
+    :undone(made) => "undoes {made.part} r{made.revision.number}"
+    :swept => "has no orphans left, and takes no more work"
+    :voted_yes => "votes yes"
+    :voted_no => "votes no"
+    :decided(:commit(_)) => "decides to commit"
+    :decided(:abort(_)) => "decides to abort"
+    :committed => "commits"
+    :aborted => "aborts"
+    :crashed => "crashes"
+    :restarted => "restarts"
+  }
 }
 
 fn verdict(plan: Plan, decision: Decision) -> Text {
