@@ -48,13 +48,16 @@ pub fn Vault.is_canceled(self, attempt: Attempt) -> Bool {
 pub fn Vault.visible(self, part: Str) -> Revision {
   require @permanent.has(part)
 
+  claim result == last_revision(@tentative, part, @permanent.get(part))
+
   latest = @tentative.last_where(made => made.part == part) else return @permanent[part]
   latest.revision
 }
 
 // Makes the next revision of a part, tentatively.
 pub fn Vault.revise(edit self, author: Attempt, part: Str, design: Str) -> Edit {
-  require @stage is :open, @permanent.has(part), not @is_canceled(author)
+  require @stage is :open, @permanent.has(part)
+  proved require not @is_canceled(author)
 
   claim result.author == author and result.part == part and result.revision.design == design
   claim result.revision.number == (old self).visible(part).number + 1

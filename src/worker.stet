@@ -34,6 +34,11 @@ pub type Worker {
   running: Map<Attempt, Progress> = Map(),
   finished: Map<Attempt, Status> = Map(),
 }
+  // Nothing runs for a branch that's known to have failed, and nothing at all once swept.
+  claim every attempt, _ in @running {
+    every branch in @vault.canceled { not attempt.is_within(branch) }
+  }
+  claim @vault.stage is :open or @running.is_empty()
 
 pub fn Worker.new(plan: Frozen<Plan>, id: Size, patience: Patience) -> Worker {
   Worker { plan, patience, vault: Vault.new(id, plan.vaults[id].parts) }
