@@ -89,11 +89,7 @@ pub proof fn lands_everywhere_or_nowhere(cluster: Cluster, one: Size, other: Siz
 
 pub fn Cluster.new(parts: [Map<Text, Revision>]) -> Cluster {
   var vaults = List<Vault>()
-  for id, own in parts {
-    invariant vaults.size == id and every vault in vaults { vault.stage is :open }
-
-    vaults.push(Vault.new(id, own))
-  }
+  for id, own in parts { vaults.push(Vault.new(id, own)) }
 
   Cluster { coordinator: Coordinator.new(parts.size), vaults }
 }

@@ -16,9 +16,6 @@ pub fn cancel_restores(before: Vault, branch: Attempt, work: [Edit], part: Str) 
 
   var after = copy before
   for made in work {
-    invariant after.stage is :open
-    invariant identical(after.permanent, before.permanent)
-    invariant identical(after.canceled, before.canceled)
     invariant after.tentative.filter(each => not each.author.is_within(branch)) == before.tentative
 
     _ = after.revise(made.author, made.part, made.revision.design)

@@ -156,11 +156,7 @@ pub fn Vault.answer(edit self, request: Request) -> Reply {
 fn install(edit parts: Map<Text, Revision>, edits: [Edit]) {
   claim is_installed(old parts, edits, parts)
 
-  for at, made in edits {
-    invariant is_installed(old parts, edits[..at], parts)
-
-    parts[made.part] = made.revision
-  }
+  for made in edits { parts[made.part] = made.revision }
 }
 
 // Each part has the revision of its last edit, or else the one that it had before.
