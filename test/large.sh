@@ -1,0 +1,48 @@
+#!/bin/sh
+# Runs large plans through the built program, $PROGRAM, and checks the revision that each ends on.
+set -eu
+
+header() {
+  printf 'vault v0\n part p0 r0 old\nvault v1\n part p1 r0 old\nchange large on v0\n'
+}
+
+# Runs the file `plan` with the given options, and looks for a line of the report.
+expect_line() {
+  line=$1
+  shift
+  "$PROGRAM" plan "$@" > out
+  grep -qF -- "$line" out || { echo "expected '$line', but the report ends:"; tail -n 3 out; exit 1; }
+}
+
+# 100,000 subtransactions in a row.
+{ header; awk 'BEGIN { for (i = 1; i <= 100000; i++) print " try t" i " on v1\n  edit p1 d" i }'; } > plan
+expect_line 'r0 -> r100000  d100000'
+
+# 2,000 rejected branches, each with an alternative, on a bad network.
+{
+  header
+  awk 'BEGIN {
+    for (i = 1; i <= 2000; i++) {
+      print " try bad" i " on v1\n  edit p1 bad\n  reject no good"
+      print " or good" i " on v1\n  edit p1 d" i
+    }
+  }'
+} > plan
+expect_line 'r0 -> r2000  d2000' --loss 20 --duplicates 20 --tries 10
+
+# A tree that's 300 deep, with a crash that orphans most of it.
+{
+  header
+  awk 'BEGIN {
+    indent = " "
+    for (i = 1; i <= 300; i++) {
+      print indent "try t" i " on " (i == 1 ? "v1" : "v0")
+      indent = indent " "
+      if (i > 1) print indent "edit p0 d" i
+    }
+    print indent "work 1000"
+  }'
+  echo 'crash v1 at 500 for 10'
+} > plan
+expect_line 'r0 -> r299  d300'
+[ "$(grep -c ' on v0 at ' out)" = 299 ]
