@@ -19,3 +19,21 @@ SPEC.md is a short brief. These are the readings that the program takes, for the
 5. Every orphan is stopped, and its edits are undone, before any vault votes.
 6. Once the faults are over, every vault learns the outcome. A change is aborted only if it failed,
    its own vault crashed before deciding, or needed work was lost.
+
+## Other rules that a user would notice
+- Each surviving edit raises its part's revision by one, even if the design is the same. An undone
+  edit's number is used again.
+- Part names are unique across vaults. Subtransaction names needn't be.
+- A crash that loses a finished child's edits goes unnoticed until the vote, so that child isn't
+  retried. Until then, later work on that vault sees the permanent revisions.
+- A crash that loses only a failed branch's edits doesn't cause a no.
+- If the change's own vault crashes before it has decided, the change aborts when that vault
+  restarts. A vault that has voted yes waits for the decision, however long that takes.
+- An attempt that's still running after its parent timed out on it counts as an orphan too.
+  "Orphans stopped" leaves out one that had already finished or crashed, whose edits go all the same.
+- "Failed attempts" includes the failures of orphans' own children.
+- `--timeout` is rounded up to a multiple of 5 ms. It limits a vault's silence, and not how long a
+  child may work.
+- Every outage ends and `--loss` is at most 99, so every run ends. Times and starting revisions go
+  from 0 to 4294967295.
+- A vault's packets to itself are never delayed, lost or repeated.
