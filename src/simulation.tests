@@ -55,6 +55,14 @@ test "a vault that lost a finished child's edit votes no" {
   expect outcome.decision == :abort(:voted_no(2)) and outcome.revisions() == unchanged
 }
 
+test "a child is retried if its vault crashes after it finished, but before its parent heard" {
+  bore = Attempt.root().child(1, 1).child(2, 1)
+  outcome = run_with("isolate housings at 500 for 5\ncrash housings at 505 for 5")
+  expect outcome.time_of(2, :succeeded(bore)) == 502
+  expect outcome.time_of(1, :gave_up(bore, :lost)) is not none
+  expect outcome.decision is :commit(_) and outcome.revisions() == changed
+}
+
 test "a vault that crashes after its yes still commits" {
   voted = run_with("").time_of(2, :voted_yes) else panic("it votes")
   outcome = run_with("crash housings at {voted + 1} for 1000")

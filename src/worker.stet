@@ -80,6 +80,10 @@ pub fn Worker.answer(edit self, request: Request, edit out: List<Effect>) -> Rep
 }
 
 pub fn Worker.crash(edit self) {
+  // A success mustn't be remembered, since its edits are gone. Its parent has to try it again.
+  claim @running.is_empty() and @finished.is_empty() and @vault.tentative.is_empty()
+  claim identical(@started, old @started)
+
   @running.clear()
   @finished.clear()
   @vault.crash()

@@ -57,6 +57,16 @@ test "an attempt that a crash ended is reported lost, and isn't run again" {
   expect sent(edit out) == [:status(hollow, :failed(:lost))] and shafts.vault.tentative.is_empty()
 }
 
+test "a success that a crash erased is reported lost too" {
+  var shafts = worker_on(1), out = List<Effect>()
+  shafts.run(hollow, edit out)
+  shafts.resume(hollow, edit out)
+  out.clear()
+  shafts.crash()
+  shafts.run(hollow, edit out)
+  expect sent(edit out) == [:status(hollow, :failed(:lost))]
+}
+
 test "a fault is retried, and then the next alternative is called, and then the parent fails" {
   var gears = worker_on(0), out = List<Effect>()
   gears.run(root, edit out)
