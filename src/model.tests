@@ -4,6 +4,7 @@
 import random
 import ./attempts { Attempt }
 import ./network { Conditions }
+import ./observer { Observer }
 import ./parser
 import ./plan { Plan }
 import ./protocol { Failure }
@@ -82,7 +83,12 @@ fn run_trial(seed: i128, has_faults: Bool) -> Trial {
 
   plan = parser.parse(text)
   patience = Patience { tries: u32(rng.between(1, 3)) }
-  Trial { top, plan, tries: patience.tries, outcome: simulation.run(plan, conditions, patience) }
+  var observer = Observer.new(plan)
+  outcome = simulation.run_watched(plan, conditions, patience, (turn, effects) => {
+    observer.see(turn, effects)
+  })
+
+  Trial { top, plan, tries: patience.tries, outcome }
 }
 
 fn Trial.label(self, attempt: Attempt) -> Text {

@@ -10,14 +10,15 @@ import ./worker { Patience }
 pub data Outcome { decision: Decision, vaults: List<Vault>, log: List<Entry> }
 pub data Entry { time: Int, vault: Size, event: Event }
 
-type Happening =
+pub type Happening =
+  | begin  // The change begins, on its own vault.
   | arrival(Packet)
   | alarm(Timer, boot: Size)  // It rings only if the node hasn't crashed since it was set.
   | crash
   | restart
 
 // Things that are due at the same time happen in the order that they were scheduled.
-data Scheduled { time: Int, order: Size, vault: Size, happening: Happening }
+pub data Scheduled { time: Int, order: Size, vault: Size, happening: Happening }
 
 fn is_earlier(a: Scheduled, b: Scheduled) -> Bool { (a.time, a.order) < (b.time, b.order) }
 
@@ -34,6 +35,16 @@ type Simulation {
 }
 
 pub fn run(plan: Plan, conditions: Conditions, patience: Patience) -> Outcome {
+  run_watched(plan, conditions, patience, (_, _) => {})
+}
+
+// Shows `watch` each thing that happens to a node, with what the node does about it.
+pub fn run_watched(
+  plan: Plan,
+  conditions: Conditions,
+  patience: Patience,
+  watch: fn(Scheduled, [Effect]),
+) -> Outcome {
   shared_plan = Frozen.of(plan)
   var simulation = Simulation {
     machines: List.filled_by(plan.vaults.size, id => Machine {
@@ -42,17 +53,17 @@ pub fn run(plan: Plan, conditions: Conditions, patience: Patience) -> Outcome {
     network: Network.new(conditions, plan.outages),
   }
 
+  simulation.schedule(0, plan.home(), :begin)
   for outage in plan.outages.filter(outage => outage.kind is :crash) {
     simulation.schedule(outage.start, outage.vault, :crash)
     simulation.schedule(outage.end(), outage.vault, :restart)
   }
 
-  var effects = List<Effect>()
-  simulation.machines[plan.home()].node.begin_change(edit effects)
-  simulation.carry_out(plan.home(), effects)
   while simulation.agenda.pop(is_earlier) is some(next) {
     simulation.now = next.time
-    simulation.carry_out(next.vault, simulation.machines[next.vault].undergo(next.happening))
+    effects = simulation.machines[next.vault].undergo(next.happening)
+    watch(next, effects)
+    simulation.carry_out(next.vault, effects)
   }
 
   some(:decided(decision)) = simulation.machines[plan.home()].node.coordinator?.phase else {
@@ -64,9 +75,15 @@ pub fn run(plan: Plan, conditions: Conditions, patience: Patience) -> Outcome {
 }
 
 fn Machine.undergo(edit self, happening: Happening) -> List<Effect> {
+  // No packet reaches a machine that's down, and no timer from before a crash rings.
+  claim if happening is :arrival(_) and old @crashes_in_progress > 0 { result.is_empty() }
+  claim if happening is :alarm(_, boot) and boot < old @boot { result.is_empty() }
+  claim if happening is :crash { @boot > old @boot } else { @boot == old @boot }
+
   var effects = List<Effect>()
   is_up = @crashes_in_progress == 0
   match happening {
+    :begin => @node.begin_change(edit effects)
     :arrival(packet) => if is_up { @node.receive(packet, edit effects) }
     :alarm(timer, boot) => if boot == @boot { @node.wake(timer, edit effects) }
     :crash => {

@@ -76,6 +76,15 @@ test "a crash of the change's own vault aborts it, and stops its orphans" {
   expect outcome.log.count(entry => entry.event is :orphan_stopped(_)) == 2
 }
 
+test "a coordinator that crashes after it has decided announces nothing until it restarts" {
+  decided = run_with("").time_of(0, :committed) else panic("it commits")
+
+  // The first announcement is lost to housings, so a reminder is due while gears is down.
+  outcome = run_with("isolate housings at {decided} for 5\ncrash gears at {decided + 5} for 1000")
+  expect outcome.time_of(2, :committed) == decided + 1006
+  expect outcome.revisions() == changed
+}
+
 test "a change fails when a vault is away for all of its tries" {
   outcome = run_with("{each("crash", "isolate")} shafts at 0 for 5000")
   expect outcome.decision == :abort(:change_failed) and outcome.revisions() == unchanged
