@@ -1,6 +1,6 @@
 // Runs random change trees through random faults, and compares each run with a model that has one
 // machine, no messages, and a snapshot for each branch. The model is told which attempts a fault
-// ended, and works out the rest from the words of the spec.
+// ended, which observer.tests checks, and works out the rest from the words of the spec.
 import random
 import ./attempts { Attempt }
 import ./network { Conditions }
@@ -73,7 +73,11 @@ fn run_trial(seed: i128, has_faults: Bool) -> Trial {
   if has_faults {
     for _ in 0..rng.below(5) {
       kind = if rng.chance(0.6) { "crash" } else { "isolate" }
-      text += "{kind} v{rng.below(vault_count)} at {rng.below(1200)} for {rng.below(400)}\n"
+
+      // It takes a short crash, in the midst of the work, for a child to be reported lost.
+      start = rng.below([300, 1200][rng.below(2)])
+      length = rng.below([20, 400][rng.below(2)])
+      text += "{kind} v{rng.below(vault_count)} at {start} for {length}\n"
     }
 
     conditions.max_delay = u32([1, 10, 60, 250][rng.below(4)])
@@ -81,9 +85,13 @@ fn run_trial(seed: i128, has_faults: Bool) -> Trial {
     conditions.duplicates = [0, 50][rng.below(2)]
   }
 
+  // Half of the trials keep the default. With no faults, a timeout has to outlast a round trip.
+  shortest = if has_faults { 1 } else { 2 * Int(conditions.max_delay) + 1 }
+  timeout = if rng.chance(0.5) { 200 } else { rng.between(shortest, [30, 600][rng.below(2)]) }
+
   plan = parser.parse(text)
-  patience = Patience { tries: u32(rng.between(1, 3)) }
-  var observer = Observer.new(plan)
+  patience = Patience { timeout: u32(timeout), tries: u32(rng.between(1, 3)) }
+  var observer = Observer.new(plan, conditions, timeout)
   outcome = simulation.run_watched(plan, conditions, patience, (turn, effects) => {
     observer.see(turn, effects)
   })
@@ -252,14 +260,15 @@ test "whatever fails, a run agrees with the model and leaves no orphan" (seed: u
   trial.check_orphans()
 }
 
-test "the trials reach every ending, and commits that follow orphans" {
+test "the trials reach every ending and fault, and commits that follow orphans" {
   set_time_limit(120s)
-  var endings = Map<Text, Int>()
+  var endings = Map<Text, Int>(), faults = Map<Failure, Int>()
   for seed in 0..3000 {
     trial = run_trial(seed, has_faults: true)
     trial.check_against_model()
     trial.check_orphans()
 
+    for _, fault in trial.faults() { faults.increment(fault) }
     had_orphans = trial.outcome.log.any(entry => entry.event is :orphan_stopped(_))
     endings.increment(match trial.outcome.decision {
       :commit(_) => if had_orphans { "commit after orphans" } else { "commit" }
@@ -270,4 +279,5 @@ test "the trials reach every ending, and commits that follow orphans" {
   }
 
   expect endings.size == 5 and endings.all((_, count) => count >= 20)
+  expect faults[:lost] >= 100 and faults[:silent] >= 100
 }

@@ -1,19 +1,108 @@
-// Watches a run from outside the nodes, and checks what they do against the plan's outages.
+// Watches a run from outside the nodes, and checks what they do against the plan's outages and the
+// packets that really reached them. The model believes a run's faults only because this checks
+// them.
+import ./attempts { Attempt }
+import ./network { Conditions }
 import ./plan { Plan }
-import ./protocol { Effect, Timer }
+import ./protocol { Effect, Failure, Status, Timer }
 import ./simulation { Scheduled }
 
 data PendingTimer { due: Int, vault: Size, timer: Timer }
 
+// When a parent last had news of its child, or else called it, and how often it has asked since.
+data Silence { since: Int, questions: Int = 0 }
+
 pub type Observer {
   plan: Plan,
+  conditions: Conditions,
+  timeout: Int,
+  down: Set<Size> = Set(),
+  alive: Map<Attempt, Size> = Map(),  // Each started attempt's vault, until that crashes.
+  erased: Set<Attempt> = Set(),       // The attempts whose vault has crashed since they started.
+  silences: Map<Attempt, Silence> = Map(),
   timers: List<PendingTimer> = [],  // Those that no crash has erased.
 }
 
-pub fn Observer.new(plan: Plan) -> Observer { Observer { plan } }
+pub fn Observer.new(plan: Plan, conditions: Conditions, timeout: Int) -> Observer {
+  Observer { plan, conditions, timeout: timeout.round_up(5) }
+}
 
 pub fn Observer.see(edit self, turn: Scheduled, effects: [Effect]) {
   @check_downtime(turn, effects)
+  if turn.happening is :arrival(packet) and not @down.has(turn.vault) {
+    match packet.message {
+      :run(child) => expect effects.any(effect => is_status_of(effect, child))
+      :status(child, _) => if @silences.has(child) {
+        @silences[child] = Silence { since: turn.time }
+      }
+      else => {}
+    }
+  }
+
+  for effect in effects {
+    match effect {
+      :note(:started(attempt)) => @alive[attempt] = turn.vault
+      :note(:gave_up(child, failure)) => @check_cause(child, failure, turn)
+      :note(:crashed) => {
+        @down.add(turn.vault)
+        for attempt, vault in @alive {
+          if vault == turn.vault { @erased.add(attempt) }
+        }
+
+        @alive.retain((_, vault) => vault != turn.vault)
+      }
+      :note(:restarted) => _ = @down.swap_remove(turn.vault)
+      :send(packet) => match packet.message {
+        :run(child) => @count_question(child, turn.time)
+        :status(attempt, status) => @check_report(attempt, status)
+        else => {}
+      }
+      else => {}
+    }
+  }
+}
+
+fn is_status_of(effect: Effect, child: Attempt) -> Bool {
+  effect is :send(packet) and packet.message is :status(attempt, _) and attempt == child
+}
+
+// A vault says "lost" only of an attempt that a crash erased, and never that one is doing well.
+fn Observer.check_report(self, attempt: Attempt, status: Status) {
+  match status {
+    :failed(:lost) => expect @erased.has(attempt)
+    :failed(:refused) => {}
+    else => expect @alive.has(attempt)
+  }
+}
+
+// A parent asks at most five times without an answer.
+fn Observer.count_question(edit self, child: Attempt, now: Int) {
+  edit silence = @silences.get_or_insert(child, Silence { since: now })
+  silence.questions += 1
+  expect silence.questions <= 5
+}
+
+fn Observer.check_cause(self, child: Attempt, failure: Failure, turn: Scheduled) {
+  if failure is not :silent {
+    expect turn.happening is :arrival(packet) and packet.message == :status(child, :failed(failure))
+    return
+  }
+
+  // The parent kept asking for the whole timeout, and gave up within one more question's time.
+  silence = @silences[child]
+  expect silence.questions == 5
+  expect @timeout <= turn.time - silence.since <= @timeout + @timeout / 5
+
+  // And something kept the answers from it.
+  there = @plan.task_of(child).vault
+  had_outage = @plan.outages.any(outage => {
+    (outage.vault == there or outage.vault == turn.vault)
+      and outage.start <= turn.time
+      and outage.end() >= turn.time - @timeout
+  })
+
+  expect there != turn.vault
+  expect had_outage or @conditions.loss > 0 or 2 * Int(@conditions.max_delay) >= @timeout
 }
 
 // A vault does nothing while it's down, and its timers from before a crash never ring.
