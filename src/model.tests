@@ -2,7 +2,7 @@
 // machine, no messages, and a snapshot for each branch. The model is told which attempts a fault
 // ended, which observer.tests checks, and works out the rest from the words of the spec.
 import random
-import ./attempts { Attempt }
+import ./attempts { Attempt, Edit }
 import ./network { Conditions }
 import ./observer { Observer }
 import ./parser
@@ -103,14 +103,17 @@ fn Trial.label(self, attempt: Attempt) -> Text {
   attempt.path.map(step => "/{@plan.tasks[step.task].name}#{step.number}").join("")
 }
 
+fn Trial.name_of(self, made: Edit) -> EditName { (@label(made.author), made.revision.design) }
+
 data Version { number: Int, design: Text }
-data Draft { parts: Map<Text, Version> = Map(), edits: List<(Text, Text)> = [] }
+type EditName = (Text, Text)  // Its author and its design.
+data Draft { parts: Map<Text, Version> = Map(), edits: List<EditName> = [] }
 
 type Model {
   tries: Int,
   faults: Map<Text, Failure>,
   draft: Draft = Draft {},
-  numbers: Map<(Text, Text), Int> = Map(),  // By author and design, even for failed branches.
+  earlier: Map<EditName, List<EditName>> = Map(),  // What each edit is made on, even if it fails.
 }
 
 fn Model.succeeds(edit self, job: Job, label: Str, is_orphan: Bool) -> Bool {
@@ -119,8 +122,8 @@ fn Model.succeeds(edit self, job: Job, label: Str, is_orphan: Bool) -> Bool {
       :redesign(part, design) => {
         number = (@draft.parts.get(part)?.number else 0) + 1
         @draft.parts[part] = Version { number, design }
+        @earlier[(label, design)] = @draft.edits
         @draft.edits.push((label, design))
-        @numbers[(label, design)] = number
       }
       :pause(_) => {}
       :refuse => return false
@@ -168,13 +171,11 @@ fn Trial.home_crashed_undecided(self) -> Bool {
 }
 
 // The vaults that crashed between making one of these edits and voting.
-fn Trial.vaults_that_lost(self, needed: [(Text, Text)]) -> Set<Size> {
+fn Trial.vaults_that_lost(self, needed: [EditName]) -> Set<Size> {
   var at_risk = Set<Size>(), losers = Set<Size>()
   for entry in @outcome.log {
     match entry.event {
-      :revised(made) => if needed.has((@label(made.author), made.revision.design)) {
-        at_risk.add(entry.vault)
-      }
+      :revised(made) => if needed.has(@name_of(made)) { at_risk.add(entry.vault) }
       :crashed => if at_risk.has(entry.vault) { losers.add(entry.vault) }
       :voted_yes => {
         expect not losers.has(entry.vault)
@@ -197,7 +198,7 @@ fn Trial.check_against_model(self) {
   match @outcome.decision {
     :commit(edits) => {
       expect commits
-      expect edits.map(made => (@label(made.author), made.revision.design)) == model.draft.edits
+      expect edits.map(made => @name_of(made)) == model.draft.edits
     }
     :abort(:coordinator_crashed) => expect home_crashed
     :abort(:change_failed) => expect not succeeded and not home_crashed
@@ -214,12 +215,39 @@ fn Trial.check_against_model(self) {
     }
   }
 
-  // Until a vault crashes, every edit there builds on just the revision that the model restored.
-  var crashed = Set<Size>()
+  @check_what_work_sees(model)
+}
+
+// Whenever a vault makes an edit, even an orphan's, it holds just the edits that the model has
+// there, less those that a crash erased. When it votes, it holds no failed branch's.
+fn Trial.check_what_work_sees(self, model: Model) {
+  var held = List.filled(vault_count, List<Edit>())
+  var since_crash = List.filled(vault_count, Set<EditName>())
   for entry in @outcome.log {
-    if entry.event is :crashed { crashed.add(entry.vault) }
-    if entry.event is :revised(made) and not crashed.has(entry.vault) {
-      expect model.numbers.get((@label(made.author), made.revision.design)) == made.revision.number
+    edit tentative = held[entry.vault]
+    edit intact = since_crash[entry.vault]
+    match entry.event {
+      :revised(made) => {
+        expected = model.earlier[@name_of(made)].filter(name => intact.has(name))
+        expect tentative.map(each => @name_of(each)) == expected
+        expect made.revision.number == tentative.count(each => each.part == made.part) + 1
+        tentative.push(made)
+        intact.add(@name_of(made))
+      }
+      :undone(made) => {
+        expect tentative.has(made)
+        tentative.retain(each => each != made)
+      }
+      :crashed | :aborted => {
+        tentative.clear()
+        intact.clear()
+      }
+      :voted_yes | :voted_no => {
+        expected = model.draft.edits.filter(name => intact.has(name))
+        expect tentative.map(each => @name_of(each)) == expected
+        tentative.clear()
+      }
+      else => {}
     }
   }
 }
@@ -247,6 +275,16 @@ fn Trial.check_orphans(self) {
   expect running.is_empty()
 }
 
+fn Trial.edits_after_crashes(self) -> Int {
+  var crashed = Set<Size>(), count = 0
+  for entry in @outcome.log {
+    if entry.event is :crashed { crashed.add(entry.vault) }
+    if entry.event is :revised(_) and crashed.has(entry.vault) { count += 1 }
+  }
+
+  count
+}
+
 test "with no faults, only the plan's own rejections fail" (seed: u64) {
   trial = run_trial(seed, has_faults: false)
   expect trial.faults().is_empty()
@@ -262,13 +300,14 @@ test "whatever fails, a run agrees with the model and leaves no orphan" (seed: u
 
 test "the trials reach every ending and fault, and commits that follow orphans" {
   set_time_limit(120s)
-  var endings = Map<Text, Int>(), faults = Map<Failure, Int>()
+  var endings = Map<Text, Int>(), faults = Map<Failure, Int>(), edits_after_crashes = 0
   for seed in 0..3000 {
     trial = run_trial(seed, has_faults: true)
     trial.check_against_model()
     trial.check_orphans()
 
     for _, fault in trial.faults() { faults.increment(fault) }
+    edits_after_crashes += trial.edits_after_crashes()
     had_orphans = trial.outcome.log.any(entry => entry.event is :orphan_stopped(_))
     endings.increment(match trial.outcome.decision {
       :commit(_) => if had_orphans { "commit after orphans" } else { "commit" }
@@ -280,4 +319,5 @@ test "the trials reach every ending and fault, and commits that follow orphans" 
 
   expect endings.size == 5 and endings.all((_, count) => count >= 20)
   expect faults[:lost] >= 100 and faults[:silent] >= 100
+  expect edits_after_crashes >= 100
 }
