@@ -2,8 +2,9 @@
 // method takes one thing that happened, and adds to `out` what the node wants done.
 import ./attempts { Attempt }
 import ./coordinator { Coordinator }
+import ./outbox { Outbox }
 import ./plan { Millis, Plan }
-import ./protocol { Effect, Packet, Status, Timer }
+import ./protocol { Packet, Status, Timer }
 import ./worker { Patience, Worker }
 
 pub type Node {
@@ -20,13 +21,13 @@ pub fn Node.new(plan: Frozen<Plan>, id: Size, patience: Patience) -> Node {
   }
 }
 
-pub fn Node.begin_change(edit self, edit out: List<Effect>) {
+pub fn Node.begin_change(edit self, edit out: Outbox) {
   require @coordinator is not none
 
   @worker.run(Attempt.root(), edit out)
 }
 
-pub fn Node.receive(edit self, packet: Packet, edit out: List<Effect>) {
+pub fn Node.receive(edit self, packet: Packet, edit out: Outbox) {
   // This comes first, so that the message never meets a failed branch's work.
   for branch in packet.canceled { @worker.cancel(branch, edit out) }
 
@@ -48,7 +49,7 @@ pub fn Node.receive(edit self, packet: Packet, edit out: List<Effect>) {
   }
 }
 
-pub fn Node.wake(edit self, timer: Timer, edit out: List<Effect>) {
+pub fn Node.wake(edit self, timer: Timer, edit out: Outbox) {
   match timer {
     :resume(attempt) => @worker.resume(attempt, edit out)
     :probe(child) => @worker.probe(child, edit out)
@@ -57,13 +58,13 @@ pub fn Node.wake(edit self, timer: Timer, edit out: List<Effect>) {
 }
 
 // The node loses its memory. Its timers go too, which is up to the caller.
-pub fn Node.crash(edit self, edit out: List<Effect>) {
+pub fn Node.crash(edit self, edit out: Outbox) {
   @worker.crash()
-  out.push(:note(:crashed))
+  out.note(:crashed)
 }
 
-pub fn Node.restart(edit self, edit out: List<Effect>) {
-  out.push(:note(:restarted))
+pub fn Node.restart(edit self, edit out: Outbox) {
+  out.note(:restarted)
   edit coordinator = @coordinator else return
   had_decided = coordinator.phase is :decided(_)
   coordinator.restart()
@@ -72,7 +73,7 @@ pub fn Node.restart(edit self, edit out: List<Effect>) {
 }
 
 // Begins the commit, or the abort, once the top of the change has ended.
-fn Node.end_work(edit self, status: Status, edit out: List<Effect>) {
+fn Node.end_work(edit self, status: Status, edit out: Outbox) {
   edit coordinator = @coordinator else panic("the change reports to its coordinator")
   if coordinator.phase is not :working { return }
   match status {
@@ -85,17 +86,17 @@ fn Node.end_work(edit self, status: Status, edit out: List<Effect>) {
   @remind(edit out)
 }
 
-fn Node.note_decision(self, edit out: List<Effect>) {
-  if @coordinator?.phase is some(:decided(decision)) { out.push(:note(:decided(decision))) }
+fn Node.note_decision(self, edit out: Outbox) {
+  if @coordinator?.phase is some(:decided(decision)) { out.note(:decided(decision)) }
 }
 
 // Keeps asking, through every round, until each vault has the outcome.
-fn Node.remind(self, edit out: List<Effect>) {
-  if @send_requests(edit out) { out.push(:set_timer(@resend_interval, :remind)) }
+fn Node.remind(self, edit out: Outbox) {
+  if @send_requests(edit out) { out.set_timer(@resend_interval, :remind) }
 }
 
 // Returns false if no vault has anything left to answer.
-fn Node.send_requests(self, edit out: List<Effect>) -> Bool {
+fn Node.send_requests(self, edit out: Outbox) -> Bool {
   coordinator = @coordinator else panic("only a coordinator sends requests")
   var has_sent = false
   for vault in 0..coordinator.answered.size {

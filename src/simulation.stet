@@ -2,6 +2,7 @@
 import ./coordinator { Decision }
 import ./network { Conditions, Network }
 import ./node { Node }
+import ./outbox { Outbox }
 import ./plan { Plan }
 import ./protocol { Effect, Event, Packet, Timer }
 import ./vault { Vault }
@@ -28,6 +29,7 @@ data Machine { node: Node, boot: Size = 0, crashes_in_progress: Size = 0 }
 type Simulation {
   machines: List<Machine>,
   network: Network,
+  out: Outbox = Outbox.new(),
   now: Int = 0,
   agenda: Heap<Scheduled> = Heap(),
   scheduled_count: Size = 0,
@@ -61,7 +63,8 @@ pub fn run_watched(
 
   while simulation.agenda.pop(is_earlier) is some(next) {
     simulation.now = next.time
-    effects = simulation.machines[next.vault].undergo(next.happening)
+    simulation.machines[next.vault].undergo(next.happening, edit simulation.out)
+    effects = simulation.out.drain()
     watch(next, effects)
     simulation.carry_out(next.vault, effects)
   }
@@ -74,30 +77,27 @@ pub fn run_watched(
   Outcome { decision, vaults, log: simulation.log }
 }
 
-fn Machine.undergo(edit self, happening: Happening) -> List<Effect> {
+fn Machine.undergo(edit self, happening: Happening, edit out: Outbox) {
   // No packet reaches a machine that's down, and no timer from before a crash rings.
-  claim if happening is :arrival(_) and old @crashes_in_progress > 0 { result.is_empty() }
-  claim if happening is :alarm(_, boot) and boot < old @boot { result.is_empty() }
+  claim if happening is :arrival(_) and old @crashes_in_progress > 0 { identical(out, old out) }
+  claim if happening is :alarm(_, boot) and boot < old @boot { identical(out, old out) }
   claim if happening is :crash { @boot > old @boot } else { @boot == old @boot }
 
-  var effects = List<Effect>()
   is_up = @crashes_in_progress == 0
   match happening {
-    :begin => @node.begin_change(edit effects)
-    :arrival(packet) => if is_up { @node.receive(packet, edit effects) }
-    :alarm(timer, boot) => if boot == @boot { @node.wake(timer, edit effects) }
+    :begin => @node.begin_change(edit out)
+    :arrival(packet) => if is_up { @node.receive(packet, edit out) }
+    :alarm(timer, boot) => if boot == @boot { @node.wake(timer, edit out) }
     :crash => {
-      if is_up { @node.crash(edit effects) }
+      if is_up { @node.crash(edit out) }
       @boot += 1
       @crashes_in_progress += 1
     }
     :restart => {
       @crashes_in_progress -= 1
-      if @crashes_in_progress == 0 { @node.restart(edit effects) }
+      if @crashes_in_progress == 0 { @node.restart(edit out) }
     }
   }
-
-  effects
 }
 
 fn Simulation.carry_out(edit self, vault: Size, take effects: List<Effect>) {

@@ -23,13 +23,12 @@ fn worker_on(id: Size) -> Worker {
 }
 
 // Empties `out`, and returns the messages that were in it.
-fn sent(edit out: List<Effect>) -> List<Message> {
-  replace(edit out, [])
-    .filter_map(effect => if effect is :send(packet) { packet.message } else { none })
+fn sent(edit out: Outbox) -> List<Message> {
+  out.drain().filter_map(effect => if effect is :send(packet) { packet.message } else { none })
 }
 
 test "an attempt runs once however often it's asked for, and hands up its edits" {
-  var shafts = worker_on(1), out = List<Effect>()
+  var shafts = worker_on(1), out = Outbox.new()
   for _ in 0..2 {
     shafts.run(hollow, edit out)
     expect sent(edit out) == [:status(hollow, :running)]
@@ -42,33 +41,33 @@ test "an attempt runs once however often it's asked for, and hands up its edits"
 }
 
 test "a rejected attempt undoes its edits" {
-  var shafts = worker_on(1), out = List<Effect>()
+  var shafts = worker_on(1), out = Outbox.new()
   shafts.run(splined, edit out)
   expect sent(edit out) == [:status(splined, :failed(:rejected("too costly")))]
   expect shafts.vault.visible("input").design == "solid"
 }
 
 test "an attempt that a crash ended is reported lost, and isn't run again" {
-  var shafts = worker_on(1), out = List<Effect>()
+  var shafts = worker_on(1), out = Outbox.new()
   shafts.run(hollow, edit out)
-  out.clear()
+  _ = out.drain()
   shafts.crash()
   shafts.run(hollow, edit out)
   expect sent(edit out) == [:status(hollow, :failed(:lost))] and shafts.vault.tentative.is_empty()
 }
 
 test "a success that a crash erased is reported lost too" {
-  var shafts = worker_on(1), out = List<Effect>()
+  var shafts = worker_on(1), out = Outbox.new()
   shafts.run(hollow, edit out)
   shafts.resume(hollow, edit out)
-  out.clear()
+  _ = out.drain()
   shafts.crash()
   shafts.run(hollow, edit out)
   expect sent(edit out) == [:status(hollow, :failed(:lost))]
 }
 
 test "a fault is retried, and then the next alternative is called, and then the parent fails" {
-  var gears = worker_on(0), out = List<Effect>()
+  var gears = worker_on(0), out = Outbox.new()
   gears.run(root, edit out)
   expect sent(edit out) == [:run(hollow), :status(root, :running)]
   for _ in 0..4 { gears.probe(hollow, edit out) }
@@ -85,12 +84,12 @@ test "a fault is retried, and then the next alternative is called, and then the 
 }
 
 test "an orphan is stopped, and a late request can't start another" {
-  var shafts = worker_on(1), out = List<Effect>()
+  var shafts = worker_on(1), out = Outbox.new()
   shafts.run(hollow, edit out)
   shafts.cancel(root, edit out)
-  expect out.has(:note(:orphan_stopped(hollow))) and shafts.vault.tentative.is_empty()
+  expect out.effects.has(:note(:orphan_stopped(hollow))) and shafts.vault.tentative.is_empty()
 
-  out.clear()
+  _ = out.drain()
   shafts.resume(hollow, edit out)
   shafts.run(splined, edit out)
   expect sent(edit out) == [:status(splined, :failed(:refused))]
