@@ -11,8 +11,18 @@ data Block { owner: Owner, indent: Size, body_indent: Size? = none }
 type Owner = vault(Size) | task(Size)
 
 type Parser { plan: Plan = Plan {}, blocks: List<Block> = [] }
+  claim @plan.is_ordered()
+  claim every task in @plan.tasks {
+    every step in task.steps {
+      if step is :call(alternatives) {
+        every child in alternatives { child < @plan.tasks.size }
+      }
+    }
+  }
 
 pub fn parse(text: Str) -> Plan {
+  claim if succeeds { result.is_ordered() }
+
   var parser = Parser {}
   for index, line in text.lines() {
     if line.is_blank() or line.trim_start().starts_with("#") { continue }

@@ -32,3 +32,28 @@ pub fn Plan.task_of(self, attempt: Attempt) -> read Task { @tasks[attempt.last_t
 
 // The vault that runs the top of the change, and coordinates its commit.
 pub fn Plan.home(self) -> Size { @tasks[0].vault }
+
+// Each task calls its children in rising order. So it never names one twice, and no two of its
+// calls make the same Attempt.
+pub spec fn Plan.is_ordered(self) -> Bool {
+  every task in @tasks {
+    every at, step in task.steps {
+      if step is :call(alternatives) { is_rising(alternatives, task.steps, at + 1) }
+    }
+  }
+}
+
+// These tasks rise, and come before all that the steps from `from` on call.
+pub spec fn is_rising(tasks: [Size], steps: [Step], from: Int) -> Bool {
+  every at, task in tasks {
+    (every earlier in 0..at { tasks[earlier] < task }) and calls_only_after(task, steps, from)
+  }
+}
+
+pub spec fn calls_only_after(task: Int, steps: [Step], from: Int) -> Bool {
+  every at, step in steps {
+    if at >= from and step is :call(alternatives) {
+      every later in alternatives { later > task }
+    }
+  }
+}
