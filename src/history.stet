@@ -1,59 +1,60 @@
 // What has become of every attempt, on all the vaults together. No node knows this, and it takes
 // no memory: it's only for proofs. Its `require` lines are the rules that a node has to keep.
 import ./attempts { Attempt, Edit, Try }
-import ./protocol { Event }
+import ./protocol { Effect, Event, Message }
 
-pub spec type History {
-  pub readonly hosts: SpecMap<Attempt, Size>,  // Each attempt that was called, and on which vault.
+pub spec data History {
+  hosts: SpecMap<Attempt, Size>,  // Each attempt that was called, and on which vault.
 
   // What an attempt's own vault did with it.
-  pub readonly started: SpecSet<Attempt> = SpecSet(),
-  pub readonly succeeded: SpecSet<Attempt> = SpecSet(),
-  pub readonly failed: SpecSet<Attempt> = SpecSet(),
-  pub readonly latest_call: SpecMap<Attempt, Try> = SpecMap(),
-  pub readonly awaited: SpecMap<Attempt, Attempt> = SpecMap(),  // The child that it's waiting for.
-  pub readonly edits: SpecSet<Edit> = SpecSet(),
+  started: SpecSet<Attempt> = SpecSet(),
+  succeeded: SpecSet<Attempt> = SpecSet(),
+  failed: SpecSet<Attempt> = SpecSet(),
+  latest_call: SpecMap<Attempt, Try> = SpecMap(),
+  awaited: SpecMap<Attempt, Attempt> = SpecMap(),  // The child that it's waiting for.
+  edits: SpecSet<Edit> = SpecSet(),
 
   // What its parent did with it. A parent may cancel a child that has succeeded.
-  pub readonly adopted: SpecSet<Attempt> = SpecSet(),
-  pub readonly canceled: SpecSet<Attempt> = SpecSet(),
+  adopted: SpecSet<Attempt> = SpecSet(),
+  canceled: SpecSet<Attempt> = SpecSet(),
 }
-  claim @hosts.has(Attempt.root())
-  claim every attempt: Attempt {
-    if @started.has(attempt) { @hosts.has(attempt) }
-  }
-  claim every attempt: Attempt {
-    if @succeeded.has(attempt) or @failed.has(attempt) or @latest_call.has(attempt) {
-      @started.has(attempt)
+
+// What's true of every history in which the rules were kept.
+pub spec fn History.is_sound(self) -> Bool {
+  @hosts.has(Attempt.root())
+    and (every attempt: Attempt { @is_sound_at(attempt) })
+    and @calls_are_ordered()
+}
+
+// No attempt both succeeds and fails, or is both adopted and canceled. A parent waits only for a
+// child whose fate it hasn't settled.
+spec fn History.is_sound_at(self, attempt: Attempt) -> Bool {
+  (if @started.has(attempt) { @hosts.has(attempt) })
+    and (if @failed.has(attempt) or @latest_call.has(attempt) { @started.has(attempt) })
+    and (if @succeeded.has(attempt) {
+      @started.has(attempt) and not @failed.has(attempt) and not @awaited.has(attempt)
+    })
+    and (if @adopted.has(attempt) { @succeeded.has(attempt) and not @canceled.has(attempt) })
+    and (if @canceled.has(attempt) { @hosts.has(attempt) and attempt.path.size > 1 })
+    and if @awaited.get(attempt) is some(child) {
+      is_child(child, attempt) and @started.has(attempt) and @is_unsettled(child)
     }
-  }
+}
 
-  // No attempt both succeeds and fails, and no child is both adopted and canceled.
-  claim every attempt: Attempt {
-    if @succeeded.has(attempt) { not @failed.has(attempt) and not @awaited.has(attempt) }
-  }
-  claim every child: Attempt {
-    if @adopted.has(child) { @succeeded.has(child) and not @canceled.has(child) }
-  }
-  claim every child: Attempt {
-    if @canceled.has(child) { @hosts.has(child) and child.path.size > 1 }
-  }
+spec fn History.is_unsettled(self, attempt: Attempt) -> Bool {
+  @hosts.has(attempt) and not @adopted.has(attempt) and not @canceled.has(attempt)
+}
 
-  // A parent waits only for a child whose fate it hasn't settled, and never calls one twice.
-  claim every parent, child in @awaited {
-    is_child(child, parent)
-      and @started.has(parent)
-      and @hosts.has(child)
-      and not @adopted.has(child)
-      and not @canceled.has(child)
-  }
-  claim every child: Attempt {
+// So a child that comes after its parent's latest call is new.
+spec fn History.calls_are_ordered(self) -> Bool {
+  every child: Attempt {
     every parent: Attempt {
       if @hosts.has(child) and is_child(child, parent) {
         @latest_call.get(parent) is some(latest) and not is_later(child.last_try(), latest)
       }
     }
   }
+}
 
 pub spec fn is_child(child: Attempt, parent: Attempt) -> Bool {
   child.path.size == parent.path.size + 1 and child.is_within(parent)
@@ -64,6 +65,8 @@ pub spec fn is_later(a: Try, b: Try) -> Bool {
 }
 
 pub spec fn History.new(home: Size) -> History {
+  claim result.is_sound()
+
   History { hosts: SpecMap<Attempt, Size>().with_entry(Attempt.root(), home) }
 }
 
@@ -87,7 +90,9 @@ pub spec fn History.allows_call(self, parent: Attempt, child: Attempt) -> Bool {
 }
 
 pub spec fn History.after_call(self, parent: Attempt, child: Attempt, host: Size) -> History {
-  require @allows_call(parent, child)
+  require @is_sound(), @allows_call(parent, child)
+
+  claim result.is_sound() and not @hosts.has(child)
 
   History {
     ..self,
@@ -113,7 +118,9 @@ pub spec fn History.allows(self, event: Event) -> Bool {
 }
 
 pub spec fn History.after(self, event: Event) -> History {
-  require @allows(event)
+  require @is_sound(), @allows(event)
+
+  claim result.is_sound()
 
   match event {
     :started(attempt) => History { ..self, started: @started.with_key(attempt) }
@@ -146,6 +153,48 @@ pub spec fn History.has_reached(self, made: Edit, attempt: Attempt) -> Bool {
 // The attempt succeeded, and may hand up these edits.
 pub spec fn History.vouches_for(self, attempt: Attempt, edits: [Edit]) -> Bool {
   @succeeded.has(attempt) and every made in edits { @has_reached(made, attempt) }
+}
+
+// Whether a message to this vault tells the truth.
+pub spec fn History.backs(self, message: Message, to: Size) -> Bool {
+  match message {
+    :run(attempt) => @hosts.get(attempt) == to
+    :status(attempt, :succeeded(edits)) => @vouches_for(attempt, edits)
+    :request(:prepare(needed)) => @vouches_for(Attempt.root(), needed)
+    else => true
+  }
+}
+
+pub spec fn History.backs_all(self, effects: [Effect]) -> Bool {
+  every effect in effects {
+    if effect is :send(packet) { @backs(packet.message, packet.to) }
+  }
+}
+
+// One vault's work turns this history into `later`. It takes nothing back, and it can't act for
+// another vault's attempts.
+pub spec fn History.leads_to(self, later: History, vault: Size) -> Bool {
+  (every made: Edit {
+    if @edits.has(made) { later.edits.has(made) }
+  })
+    and (every attempt: Attempt {
+      if @hosts.has(attempt) { later.hosts.get(attempt) == @hosts.get(attempt) }
+    })
+    and (every attempt: Attempt {
+      if @succeeded.has(attempt) { later.succeeded.has(attempt) }
+    })
+    and (every attempt: Attempt {
+      if @adopted.has(attempt) { later.adopted.has(attempt) }
+    })
+    and every attempt: Attempt {
+      if later.hosts.get(attempt) != vault {
+        later.started.has(attempt) == @started.has(attempt)
+          and later.succeeded.has(attempt) == @succeeded.has(attempt)
+          and later.failed.has(attempt) == @failed.has(attempt)
+          and later.latest_call.get(attempt) == @latest_call.get(attempt)
+          and later.awaited.get(attempt) == @awaited.get(attempt)
+      }
+    }
 }
 
 // The history has no success that these events lack, and misses none of their failures.
@@ -182,7 +231,7 @@ pub proof fn what_reaches_the_top_may_be_permanent(
   events: [Event],
   edits: [Edit],
 ) {
-  require history.matches(events), history.vouches_for(Attempt.root(), edits)
+  require history.is_sound(), history.matches(events), history.vouches_for(Attempt.root(), edits)
 
   claim every made in edits { may_be_permanent(made, events) }
 }

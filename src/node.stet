@@ -2,6 +2,7 @@
 // method takes one thing that happened, and adds to `out` what the node wants done.
 import ./attempts { Attempt }
 import ./coordinator { Coordinator }
+import ./history { History }
 import ./outbox { Outbox }
 import ./plan { Millis, Plan }
 import ./protocol { Packet, Status, Timer }
@@ -12,8 +13,33 @@ pub type Node {
   pub readonly coordinator: Coordinator?,  // Only the change's own vault has one.
   resend_interval: Millis,
 }
+  claim every method {
+    identical(@worker.plan, old @worker.plan) and @id() == (old self).id()
+  }
+
+pub spec fn Node.id(self) -> Size { @worker.vault.id }
+
+// All that this node holds is true of the run's history. So what its coordinator calls the
+// surviving edits were handed up to the top of the change, and that succeeded.
+pub spec fn Node.agrees_with(self, history: History) -> Bool {
+  @worker.agrees_with(history)
+    and if @coordinator?.phase
+        is some(:sweeping(edits) | :voting(edits) | :decided(:commit(edits))) {
+          history.vouches_for(Attempt.root(), edits)
+        }
+}
+
+// The history has gone from `before` to `now` by this node's doing alone, and it still agrees.
+pub spec fn Node.has_led(self, before: History, now: History) -> Bool {
+  before.leads_to(now, @id()) and @agrees_with(now)
+}
 
 pub fn Node.new(plan: Frozen<Plan>, id: Size, patience: Patience) -> Node {
+  proved require plan.is_ordered()
+
+  claim identical(result.worker.plan, plan) and result.id() == id
+  claim every home: Size { result.agrees_with(History.new(home)) }
+
   Node {
     worker: Worker.new(plan, id, patience),
     coordinator: if id == plan.home() { Coordinator.new(plan.vaults.size) } else { none },
@@ -23,11 +49,18 @@ pub fn Node.new(plan: Frozen<Plan>, id: Size, patience: Patience) -> Node {
 
 pub fn Node.begin_change(edit self, edit out: Outbox) {
   require @coordinator is not none
+  proved require @agrees_with(out.history), out.history.hosts.get(Attempt.root()) == @id()
+
+  claim @has_led(old out.history, out.history)
 
   @worker.run(Attempt.root(), edit out)
 }
 
 pub fn Node.receive(edit self, packet: Packet, edit out: Outbox) {
+  proved require @agrees_with(out.history), out.history.backs(packet.message, @id())
+
+  claim @has_led(old out.history, out.history)
+
   // This comes first, so that the message never meets a failed branch's work.
   for branch in packet.canceled { @worker.cancel(branch, edit out) }
 
@@ -50,6 +83,10 @@ pub fn Node.receive(edit self, packet: Packet, edit out: Outbox) {
 }
 
 pub fn Node.wake(edit self, timer: Timer, edit out: Outbox) {
+  proved require @agrees_with(out.history)
+
+  claim @has_led(old out.history, out.history)
+
   match timer {
     :resume(attempt) => @worker.resume(attempt, edit out)
     :probe(child) => @worker.probe(child, edit out)
@@ -59,11 +96,19 @@ pub fn Node.wake(edit self, timer: Timer, edit out: Outbox) {
 
 // The node loses its memory. Its timers go too, which is up to the caller.
 pub fn Node.crash(edit self, edit out: Outbox) {
+  proved require @agrees_with(out.history)
+
+  claim @has_led(old out.history, out.history)
+
   @worker.crash()
   out.note(:crashed)
 }
 
 pub fn Node.restart(edit self, edit out: Outbox) {
+  proved require @agrees_with(out.history)
+
+  claim @has_led(old out.history, out.history)
+
   out.note(:restarted)
   edit coordinator = @coordinator else return
   had_decided = coordinator.phase is :decided(_)
@@ -74,6 +119,11 @@ pub fn Node.restart(edit self, edit out: Outbox) {
 
 // Begins the commit, or the abort, once the top of the change has ended.
 fn Node.end_work(edit self, status: Status, edit out: Outbox) {
+  proved require @agrees_with(out.history),
+    out.history.backs(:status(Attempt.root(), status), @id())
+
+  claim @has_led(old out.history, out.history)
+
   edit coordinator = @coordinator else panic("the change reports to its coordinator")
   if coordinator.phase is not :working { return }
   match status {
@@ -87,16 +137,26 @@ fn Node.end_work(edit self, status: Status, edit out: Outbox) {
 }
 
 fn Node.note_decision(self, edit out: Outbox) {
+  claim identical(out.history, old out.history)
+
   if @coordinator?.phase is some(:decided(decision)) { out.note(:decided(decision)) }
 }
 
 // Keeps asking, through every round, until each vault has the outcome.
 fn Node.remind(self, edit out: Outbox) {
+  proved require @agrees_with(out.history)
+
+  claim identical(out.history, old out.history)
+
   if @send_requests(edit out) { out.set_timer(@resend_interval, :remind) }
 }
 
 // Returns false if no vault has anything left to answer.
 fn Node.send_requests(self, edit out: Outbox) -> Bool {
+  proved require @agrees_with(out.history)
+
+  claim identical(out.history, old out.history)
+
   coordinator = @coordinator else panic("only a coordinator sends requests")
   var has_sent = false
   for vault in 0..coordinator.answered.size {

@@ -57,3 +57,8 @@ pub spec fn calls_only_after(task: Int, steps: [Step], from: Int) -> Bool {
     }
   }
 }
+
+pub spec fn Plan.steps_of(self, attempt: Attempt) -> [Step] {
+  task = @tasks.get(attempt.last_try().task) else return []
+  task.steps
+}

@@ -1,15 +1,37 @@
 // Runs a plan's nodes on the simulated network, in simulated time, until nothing is left to happen.
+import ./attempts { Attempt }
 import ./coordinator { Decision }
+import ./history { History, may_be_permanent }
 import ./network { Conditions, Network }
 import ./node { Node }
-import ./outbox { Outbox }
+import ./outbox { Outbox, events_in }
 import ./plan { Plan }
 import ./protocol { Effect, Event, Packet, Timer }
-import ./vault { Vault }
+import ./vault { Vault, is_installed }
 import ./worker { Patience }
 
 pub data Outcome { decision: Decision, vaults: List<Vault>, log: List<Entry> }
 pub data Entry { time: Int, vault: Size, event: Event }
+
+spec fn events_of(log: [Entry]) -> [Event] { log.map(entry => entry.event) }
+
+// An edit becomes permanent only if its subtransaction and every ancestor succeeded. A vault's disk
+// ends with the plan's revisions and only such edits on top, and only such edits are reported.
+spec fn Outcome.keeps_only_successes(self, plan: Plan) -> Bool {
+  events = events_of(@log)
+  @vaults.size == plan.vaults.size
+    and (every id, vault in @vaults {
+      if vault.stage is :committed(edits) {
+        is_installed(plan.vaults[id].parts, edits, vault.permanent)
+          and every made in edits { may_be_permanent(made, events) }
+      } else {
+        identical(vault.permanent, plan.vaults[id].parts)
+      }
+    })
+    and if @decision is :commit(edits) {
+      every made in edits { may_be_permanent(made, events) }
+    }
+}
 
 pub type Happening =
   | begin  // The change begins, on its own vault.
@@ -17,6 +39,15 @@ pub type Happening =
   | alarm(Timer, boot: Size)  // It rings only if the node hasn't crashed since it was set.
   | crash
   | restart
+
+// Whether this could happen to the vault, at any time from now on. A timer may ring at any time.
+spec fn Happening.is_possible(self, vault: Size, history: History) -> Bool {
+  match self {
+    :begin => history.hosts.get(Attempt.root()) == vault
+    :arrival(packet) => history.backs(packet.message, vault)
+    :alarm(_, _) | :crash | :restart => true
+  }
+}
 
 // Things that are due at the same time happen in the order that they were scheduled.
 pub data Scheduled { time: Int, order: Size, vault: Size, happening: Happening }
@@ -29,14 +60,27 @@ data Machine { node: Node, boot: Size = 0, crashes_in_progress: Size = 0 }
 type Simulation {
   machines: List<Machine>,
   network: Network,
-  out: Outbox = Outbox.new(),
+  out: Outbox,
   now: Int = 0,
   agenda: Heap<Scheduled> = Heap(),
   scheduled_count: Size = 0,
   log: List<Entry> = [],
 }
+  claim every id, machine in @machines {
+    machine.node.id() == id and machine.node.agrees_with(@out.history)
+  }
+  claim every due in @agenda.items() { due.happening.is_possible(due.vault, @out.history) }
+
+spec fn Simulation.runs(self, plan: Plan) -> Bool {
+  @machines.size == plan.vaults.size
+    and every machine in @machines { identical(machine.node.worker.plan, plan) }
+}
 
 pub fn run(plan: Plan, conditions: Conditions, patience: Patience) -> Outcome {
+  proved require plan.is_ordered()
+
+  claim result.keeps_only_successes(plan)
+
   run_watched(plan, conditions, patience, (_, _) => {})
 }
 
@@ -47,12 +91,17 @@ pub fn run_watched(
   patience: Patience,
   watch: fn(Scheduled, [Effect]),
 ) -> Outcome {
+  proved require plan.is_ordered()
+
+  claim result.keeps_only_successes(plan)
+
   shared_plan = Frozen.of(plan)
   var simulation = Simulation {
     machines: List.filled_by(plan.vaults.size, id => Machine {
       node: Node.new(shared_plan, id, patience),
     }),
     network: Network.new(conditions, plan.outages),
+    out: Outbox.new(plan.home()),
   }
 
   simulation.schedule(0, plan.home(), :begin)
@@ -62,9 +111,10 @@ pub fn run_watched(
   }
 
   while simulation.agenda.pop(is_earlier) is some(next) {
-    simulation.now = next.time
-    simulation.machines[next.vault].undergo(next.happening, edit simulation.out)
-    effects = simulation.out.drain()
+    invariant simulation.runs(plan) and simulation.out.effects.is_empty()
+    invariant events_of(simulation.log) == simulation.out.drained
+
+    effects = simulation.take_turn(next)
     watch(next, effects)
     simulation.carry_out(next.vault, effects)
   }
@@ -73,11 +123,46 @@ pub fn run_watched(
     panic("a coordinator keeps a timer until it has decided")
   }
 
+  prove every machine in simulation.machines {
+    if machine.node.worker.vault.stage is :committed(edits) {
+      every made in edits { may_be_permanent(made, events_of(simulation.log)) }
+    }
+  }
+
   vaults = simulation.machines.map(machine => machine.node.worker.vault)
   Outcome { decision, vaults, log: simulation.log }
 }
 
+// Returns what the node wants done.
+fn Simulation.take_turn(edit self, turn: Scheduled) -> List<Effect> {
+  proved require turn.happening.is_possible(turn.vault, @out.history)
+
+  claim every plan: Plan {
+    if (old self).runs(plan) { @runs(plan) }
+  }
+
+  claim @out.effects.is_empty() and @out.drained == old @out.drained + events_in(result)
+  claim @out.history.backs_all(result)
+
+  @now = turn.time
+  spec before = @out.history
+  spec machines = @machines
+  @machines[turn.vault].undergo(turn.happening, edit @out)
+  prove every id in 0..@machines.size { @machines[id].node.agrees_with(@out.history) } by {
+    if id != turn.vault {
+      machines[id].node.worker.still_agrees(before, @out.history, turn.vault)
+    }
+  }
+
+  @out.drain()
+}
+
 fn Machine.undergo(edit self, happening: Happening, edit out: Outbox) {
+  proved require @node.agrees_with(out.history), happening.is_possible(@node.id(), out.history)
+
+  claim @node.has_led(old out.history, out.history) and out.drained == old out.drained
+  claim identical(@node.worker.plan, old @node.worker.plan) and @node.id() == (old @node).id()
+
   // No packet reaches a machine that's down, and no timer from before a crash rings.
   claim if happening is :arrival(_) and old @crashes_in_progress > 0 { identical(out, old out) }
   claim if happening is :alarm(_, boot) and boot < old @boot { identical(out, old out) }
@@ -101,7 +186,13 @@ fn Machine.undergo(edit self, happening: Happening, edit out: Outbox) {
 }
 
 fn Simulation.carry_out(edit self, vault: Size, take effects: List<Effect>) {
-  for effect in take effects {
+  proved require @out.history.backs_all(effects)
+
+  claim events_of(@log) == events_of(old @log) + events_in(effects)
+
+  for done, effect in take effects {
+    invariant events_of(@log) == events_of(old @log) + events_in((old effects)[..done])
+
     match take effect {
       :send(packet) => for time in @network.arrivals(vault, packet.to, @now) {
         @schedule(time, packet.to, :arrival(packet))
@@ -114,6 +205,8 @@ fn Simulation.carry_out(edit self, vault: Size, take effects: List<Effect>) {
 }
 
 fn Simulation.schedule(edit self, time: Int, vault: Size, take happening: Happening) {
+  proved require happening.is_possible(vault, @out.history)
+
   @agenda.push(Scheduled { time, order: @scheduled_count, vault, happening }, is_earlier)
   @scheduled_count += 1
 }

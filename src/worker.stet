@@ -1,9 +1,10 @@
 // The rules by which a vault runs subtransactions, retries their children and stops orphans.
 import ./attempts { Attempt, Edit }
+import ./history { History, is_child, is_later }
 import ./outbox { Outbox }
-import ./plan { Millis, Plan }
+import ./plan { Millis, Plan, calls_only_after, is_rising }
 import ./protocol { Failure, Message, Packet, Status }
-import ./vault { Reply, Request, Vault }
+import ./vault { Reply, Request, Vault, is_installed }
 
 // A parent asks after its child this many times, with no answer, before it gives up.
 const probes_per_timeout = 5
@@ -23,7 +24,7 @@ data Progress { next_step: Size = 0, edits: List<Edit> = [], call: Call? = none 
 data Call { child: Attempt, fallbacks: List<Size>, unanswered: Size = 0 }
 
 pub type Worker {
-  plan: Frozen<Plan>,
+  pub readonly plan: Frozen<Plan>,
   patience: Patience,
   pub readonly vault: Vault,
 
@@ -41,16 +42,90 @@ pub type Worker {
   }
   claim @vault.stage is :open or @running.is_empty()
 
+  // The permanent revisions are the plan's, with nothing on top but the committed edits.
+  claim @plan.is_ordered() and @vault.id < @plan.vaults.size
+  claim if @vault.stage is :committed(edits) {
+    is_installed(@plan.vaults[@vault.id].parts, edits, @vault.permanent)
+  } else {
+    identical(@vault.permanent, @plan.vaults[@vault.id].parts)
+  }
+  claim every method { identical(@plan, old @plan) and @vault.id == old @vault.id }
+
+// All that this worker holds is true of the run's history.
+pub spec fn Worker.agrees_with(self, history: History) -> Bool {
+  (every attempt: Attempt {
+    if history.started.has(attempt) and history.hosts.get(attempt) == @vault.id {
+      @started.has(attempt)
+    }
+  })
+    and (every attempt, progress in @running {
+      history.hosts.get(attempt) == @vault.id and progress.agrees_with(history, @plan, attempt)
+    })
+    and (every attempt, status in @finished {
+      if status is :succeeded(edits) { history.vouches_for(attempt, edits) }
+    })
+    and if @vault.stage is :prepared(edits) | :committed(edits) {
+      history.vouches_for(Attempt.root(), edits)
+    }
+}
+
+spec fn Progress.agrees_with(self, history: History, plan: Plan, attempt: Attempt) -> Bool {
+  steps = plan.steps_of(attempt)
+  history.is_under_way(attempt)
+    and (every made in @edits { history.has_reached(made, attempt) })
+    and (if history.latest_call.get(attempt) is some(latest) {
+      calls_only_after(latest.task, steps, @next_step)
+    })
+    and if @call is some(call) {
+      history.awaited.get(attempt) == call.child
+        and history.latest_call.get(attempt) == call.child.last_try()
+        and history.hosts.get(call.child) == plan.tasks.get(call.child.last_try().task)?.vault
+        and is_rising(call.fallbacks, steps, @next_step)
+        and every task in call.fallbacks { task > call.child.last_try().task }
+    } else {
+      not history.awaited.has(attempt)
+    }
+}
+
+// The history has gone from `before` to `now` by this worker's doing alone, and it still agrees.
+pub spec fn Worker.has_led(self, before: History, now: History) -> Bool {
+  before.leads_to(now, @vault.id) and @agrees_with(now)
+}
+
+// No other vault's work makes a worker wrong.
+pub proof fn Worker.still_agrees(self, before: History, now: History, other: Size) {
+  require before.is_sound(), @agrees_with(before), before.leads_to(now, other), other != @vault.id
+
+  claim @agrees_with(now)
+}
+
 pub fn Worker.new(plan: Frozen<Plan>, id: Size, patience: Patience) -> Worker {
+  proved require plan.is_ordered()
+
+  claim identical(result.plan, plan) and result.vault.id == id
+  claim every home: Size { result.agrees_with(History.new(home)) }
+
   Worker { plan, patience, vault: Vault.new(id, plan.vaults[id].parts) }
 }
 
 pub fn Worker.send(self, to: Size, take message: Message, edit out: Outbox) {
+  proved require out.history.backs(message, to)
+
+  claim identical(out.history, old out.history)
+
   out.send(Packet { from: @vault.id, to, canceled: @vault.canceled, message })
 }
 
 // Stops whatever is running for a failed branch, and undoes the branch's edits.
 pub fn Worker.cancel(edit self, branch: Attempt, edit out: Outbox) {
+  proved require @agrees_with(out.history)
+
+  claim @agrees_with(out.history) and identical(out.history, old out.history)
+  claim every attempt: Attempt {
+    @running.get(attempt)
+      == if attempt.is_within(branch) { none } else { (old @running).get(attempt) }
+  }
+
   if @vault.canceled.has(branch) { return }
   for attempt, _ in @running {
     if attempt.is_within(branch) { out.note(:orphan_stopped(attempt)) }
@@ -63,6 +138,11 @@ pub fn Worker.cancel(edit self, branch: Attempt, edit out: Outbox) {
 // The coordinator speaks only once the top of the change has ended, so whatever still runs is an
 // orphan.
 pub fn Worker.answer(edit self, request: Request, edit out: Outbox) -> Reply {
+  proved require @agrees_with(out.history)
+  proved require out.history.backs(:request(request), @vault.id)
+
+  claim @agrees_with(out.history) and identical(out.history, old out.history)
+
   for attempt, _ in @running { out.note(:orphan_stopped(attempt)) }
   @running.clear()
 
@@ -84,6 +164,9 @@ pub fn Worker.crash(edit self) {
   // A success mustn't be remembered, since its edits are gone. Its parent has to try it again.
   claim @running.is_empty() and @finished.is_empty() and @vault.tentative.is_empty()
   claim identical(@started, old @started)
+  claim every history: History {
+    if (old self).agrees_with(history) { @agrees_with(history) }
+  }
 
   @running.clear()
   @finished.clear()
@@ -92,6 +175,10 @@ pub fn Worker.crash(edit self) {
 
 // Starts an attempt if it's new, and otherwise tells its parent how it's doing.
 pub fn Worker.run(edit self, attempt: Attempt, edit out: Outbox) {
+  proved require @agrees_with(out.history), out.history.hosts.get(attempt) == @vault.id
+
+  claim @has_led(old out.history, out.history)
+
   status: Status = if @finished.get(attempt) is some(ending) {
     ending
   } else if @running.has(attempt) {
@@ -112,11 +199,22 @@ pub fn Worker.run(edit self, attempt: Attempt, edit out: Outbox) {
   @report(attempt, status, edit out)
 }
 
-// Takes an attempt's steps until it has to wait or it ends. It may have been stopped meanwhile.
+// Takes an attempt's steps until it has to wait or it ends. It may have been stopped meanwhile,
+// and no timer can move it past a child that it's waiting for.
 pub fn Worker.resume(edit self, attempt: Attempt, edit out: Outbox) {
-  if not @running.has(attempt) { return }
+  proved require @agrees_with(out.history)
+
+  claim @has_led(old out.history, out.history)
+
+  if not @running.has(attempt) or @running[attempt].call is not none { return }
   plan = copy @plan
-  for step in plan.task_of(attempt).steps[@running[attempt].next_step..] {
+  spec first = @running[attempt].next_step
+  for done, step in plan.task_of(attempt).steps[@running[attempt].next_step..] {
+    invariant @has_led(old out.history, out.history)
+    invariant @running.get(attempt) is some(progress)
+      and progress.call is none
+      and progress.next_step == first + done
+
     @running[attempt].next_step += 1
     match step {
       :revise(part, design) => {
@@ -130,13 +228,16 @@ pub fn Worker.resume(edit self, attempt: Attempt, edit out: Outbox) {
     }
   }
 
-  out.note(:succeeded(attempt))
-  @finish(attempt, :succeeded(@running[attempt].edits), edit out)
+  @succeed(attempt, edit out)
 }
 
 // A child's status counts only while its parent is waiting for that very attempt. So a success
 // that arrives after the parent has given up hands nothing up.
 pub fn Worker.hear(edit self, child: Attempt, status: Status, edit out: Outbox) {
+  proved require @agrees_with(out.history), out.history.backs(:status(child, status), @vault.id)
+
+  claim @has_led(old out.history, out.history)
+
   parent = @waiting_for(child) else return
   match status {
     :running => if edit @running[parent].call is some(call) { call.unanswered = 0 }
@@ -152,6 +253,10 @@ pub fn Worker.hear(edit self, child: Attempt, status: Status, edit out: Outbox) 
 
 // Sends a child's `run`, for the first time or again, unless its vault has been silent too long.
 pub fn Worker.probe(edit self, child: Attempt, edit out: Outbox) {
+  proved require @agrees_with(out.history)
+
+  claim @has_led(old out.history, out.history)
+
   parent = @waiting_for(child) else return
   edit call = @running[parent].call else panic("the parent is waiting")
   if call.unanswered == probes_per_timeout { return @give_up(parent, :silent, edit out) }
@@ -168,12 +273,32 @@ fn Worker.waiting_for(self, child: Attempt) -> Attempt? {
   if progress.call is some(call) and call.child == child { parent } else { none }
 }
 
+// The parent isn't waiting, and these tasks come before all that its remaining steps call.
+spec fn Worker.may_call(self, parent: Attempt, tasks: [Size]) -> Bool {
+  @running.get(parent) is some(progress)
+    and progress.call is none
+    and is_rising(tasks, @plan.steps_of(parent), progress.next_step)
+}
+
 fn Worker.call_first(edit self, parent: Attempt, alternatives: [Size], edit out: Outbox) {
+  proved require @agrees_with(out.history), @may_call(parent, alternatives)
+  proved require if out.history.latest_call.get(parent) is some(latest) {
+    every task in alternatives { task > latest.task }
+  }
+
+  claim @has_led(old out.history, out.history)
+
   task = alternatives.first() else return @abandon(parent, :out_of_alternatives, edit out)
   @call(parent, Call { child: parent.child(task, 1), fallbacks: alternatives[1..] }, edit out)
 }
 
 fn Worker.call(edit self, parent: Attempt, call: Call, edit out: Outbox) {
+  proved require @agrees_with(out.history), out.history.allows_call(parent, call.child)
+  proved require @may_call(parent, [call.child.last_try().task] + call.fallbacks)
+
+  claim @has_led(old out.history, out.history)
+
+  out.note_call(parent, call.child, @plan.task_of(call.child).vault)
   @running[parent].call = call
   @probe(call.child, edit out)
 }
@@ -181,6 +306,10 @@ fn Worker.call(edit self, parent: Attempt, call: Call, edit out: Outbox) {
 // Cancels the parent's child. A fault is worth another try, but a design that failed would only
 // fail again, so then the next alternative is called.
 fn Worker.give_up(edit self, parent: Attempt, failure: Failure, edit out: Outbox) {
+  proved require @agrees_with(out.history)
+
+  claim @has_led(old out.history, out.history)
+
   call = @running[parent].call.take() else panic("the parent is waiting")
   out.note(:gave_up(call.child, failure))
   @cancel(call.child, edit out)
@@ -194,20 +323,43 @@ fn Worker.give_up(edit self, parent: Attempt, failure: Failure, edit out: Outbox
   }
 }
 
+fn Worker.succeed(edit self, attempt: Attempt, edit out: Outbox) {
+  proved require @agrees_with(out.history), @running.has(attempt), @running[attempt].call is none
+
+  claim @has_led(old out.history, out.history)
+
+  progress = @running.swap_remove(attempt) else panic("the attempt is running")
+  out.note(:succeeded(attempt))
+  @finish(attempt, :succeeded(progress.edits), edit out)
+}
+
 fn Worker.abandon(edit self, attempt: Attempt, failure: Failure, edit out: Outbox) {
+  proved require @agrees_with(out.history), @running.has(attempt), @running[attempt].call is none
+
+  claim @has_led(old out.history, out.history)
+
+  @running.swap_remove(attempt)
   out.note(:failed(attempt, failure))
+  @cancel(attempt, edit out)
   @finish(attempt, :failed(failure), edit out)
 }
 
 fn Worker.finish(edit self, attempt: Attempt, take status: Status, edit out: Outbox) {
-  @running.swap_remove(attempt)
-  if status is :failed(_) { @cancel(attempt, edit out) }
+  proved require @agrees_with(out.history)
+  proved require if status is :succeeded(edits) { out.history.vouches_for(attempt, edits) }
+
+  claim @agrees_with(out.history) and identical(out.history, old out.history)
+
   @report(attempt, status, edit out)
   @finished[attempt] = status
 }
 
 // The top of the change has no parent, so it reports to its own vault, where the coordinator is.
 fn Worker.report(self, attempt: Attempt, status: Status, edit out: Outbox) {
+  proved require if status is :succeeded(edits) { out.history.vouches_for(attempt, edits) }
+
+  claim identical(out.history, old out.history)
+
   to = if attempt.parent() is some(parent) { @plan.task_of(parent).vault } else { @plan.home() }
   @send(to, :status(attempt, status), edit out)
 }

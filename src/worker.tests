@@ -28,7 +28,7 @@ fn sent(edit out: Outbox) -> List<Message> {
 }
 
 test "an attempt runs once however often it's asked for, and hands up its edits" {
-  var shafts = worker_on(1), out = Outbox.new()
+  var shafts = worker_on(1), out = Outbox.new(0)
   for _ in 0..2 {
     shafts.run(hollow, edit out)
     expect sent(edit out) == [:status(hollow, :running)]
@@ -41,14 +41,14 @@ test "an attempt runs once however often it's asked for, and hands up its edits"
 }
 
 test "a rejected attempt undoes its edits" {
-  var shafts = worker_on(1), out = Outbox.new()
+  var shafts = worker_on(1), out = Outbox.new(0)
   shafts.run(splined, edit out)
   expect sent(edit out) == [:status(splined, :failed(:rejected("too costly")))]
   expect shafts.vault.visible("input").design == "solid"
 }
 
 test "an attempt that a crash ended is reported lost, and isn't run again" {
-  var shafts = worker_on(1), out = Outbox.new()
+  var shafts = worker_on(1), out = Outbox.new(0)
   shafts.run(hollow, edit out)
   _ = out.drain()
   shafts.crash()
@@ -57,7 +57,7 @@ test "an attempt that a crash ended is reported lost, and isn't run again" {
 }
 
 test "a success that a crash erased is reported lost too" {
-  var shafts = worker_on(1), out = Outbox.new()
+  var shafts = worker_on(1), out = Outbox.new(0)
   shafts.run(hollow, edit out)
   shafts.resume(hollow, edit out)
   _ = out.drain()
@@ -67,7 +67,7 @@ test "a success that a crash erased is reported lost too" {
 }
 
 test "a fault is retried, and then the next alternative is called, and then the parent fails" {
-  var gears = worker_on(0), out = Outbox.new()
+  var gears = worker_on(0), out = Outbox.new(0)
   gears.run(root, edit out)
   expect sent(edit out) == [:run(hollow), :status(root, :running)]
   for _ in 0..4 { gears.probe(hollow, edit out) }
@@ -83,8 +83,16 @@ test "a fault is retried, and then the next alternative is called, and then the 
   expect sent(edit out) == [:status(root, :failed(:out_of_alternatives))]
 }
 
+test "a timer can't move a parent past the child that it's waiting for" {
+  var gears = worker_on(0), out = Outbox.new(0)
+  gears.run(root, edit out)
+  _ = out.drain()
+  gears.resume(root, edit out)
+  expect out.effects.is_empty()
+}
+
 test "an orphan is stopped, and a late request can't start another" {
-  var shafts = worker_on(1), out = Outbox.new()
+  var shafts = worker_on(1), out = Outbox.new(0)
   shafts.run(hollow, edit out)
   shafts.cancel(root, edit out)
   expect out.effects.has(:note(:orphan_stopped(hollow))) and shafts.vault.tentative.is_empty()
