@@ -14,6 +14,10 @@ pub spec data History {
   awaited: SpecMap<Attempt, Attempt> = SpecMap(),  // The child that it's waiting for.
   edits: SpecSet<Edit> = SpecSet(),
 
+  // The canceled branches that an attempt has been told of, by its parent or by a child that it
+  // adopted, and those that it canceled itself.
+  told: SpecMap<Attempt, SpecSet<Attempt>> = SpecMap(),
+
   // What its parent did with it. A parent may cancel a child that has succeeded.
   adopted: SpecSet<Attempt> = SpecSet(),
   canceled: SpecSet<Attempt> = SpecSet(),
@@ -30,10 +34,11 @@ pub spec fn History.is_sound(self) -> Bool {
 // child whose fate it hasn't settled.
 spec fn History.is_sound_at(self, attempt: Attempt) -> Bool {
   (if @started.has(attempt) { @hosts.has(attempt) })
-    and (if @failed.has(attempt) or @latest_call.has(attempt) { @started.has(attempt) })
-    and (if @succeeded.has(attempt) {
-      @started.has(attempt) and not @failed.has(attempt) and not @awaited.has(attempt)
+    and (if @latest_call.has(attempt) { @started.has(attempt) })
+    and (if @succeeded.has(attempt) or @failed.has(attempt) {
+      @started.has(attempt) and not @awaited.has(attempt)
     })
+    and not (@succeeded.has(attempt) and @failed.has(attempt))
     and (if @adopted.has(attempt) { @succeeded.has(attempt) and not @canceled.has(attempt) })
     and (if @canceled.has(attempt) { @hosts.has(attempt) and attempt.path.size > 1 })
     and if @awaited.get(attempt) is some(child) {
@@ -41,7 +46,7 @@ spec fn History.is_sound_at(self, attempt: Attempt) -> Bool {
     }
 }
 
-spec fn History.is_unsettled(self, attempt: Attempt) -> Bool {
+pub spec fn History.is_unsettled(self, attempt: Attempt) -> Bool {
   @hosts.has(attempt) and not @adopted.has(attempt) and not @canceled.has(attempt)
 }
 
@@ -74,6 +79,10 @@ pub spec fn History.is_under_way(self, attempt: Attempt) -> Bool {
   @started.has(attempt) and not @succeeded.has(attempt) and not @failed.has(attempt)
 }
 
+pub spec fn History.has_failed(self, branch: Attempt) -> Bool {
+  @failed.has(branch) or @canceled.has(branch)
+}
+
 // It's under way, and isn't waiting for a child.
 pub spec fn History.is_at_work(self, attempt: Attempt) -> Bool {
   @is_under_way(attempt) and not @awaited.has(attempt)
@@ -99,6 +108,7 @@ pub spec fn History.after_call(self, parent: Attempt, child: Attempt, host: Size
     hosts: @hosts.with_entry(child, host),
     latest_call: @latest_call.with_entry(parent, child.last_try()),
     awaited: @awaited.with_entry(parent, child),
+    told: @told.with_entry(child, @news_of(parent)),
   }
 }
 
@@ -127,18 +137,32 @@ pub spec fn History.after(self, event: Event) -> History {
     :revised(made) => History { ..self, edits: @edits.with_key(made) }
     :succeeded(attempt) => History { ..self, succeeded: @succeeded.with_key(attempt) }
     :failed(attempt, _) => History { ..self, failed: @failed.with_key(attempt) }
-    :adopted(child) => History {
-      ..self,
-      adopted: @adopted.with_key(child),
-      awaited: @awaited.without(child.parent() else never),
-    }
-    :gave_up(child, _) => History {
-      ..self,
-      canceled: @canceled.with_key(child),
-      awaited: @awaited.without(child.parent() else never),
-    }
+    :adopted(child) => @after_adopting(child.parent() else never, child)
+    :gave_up(child, _) => @after_canceling(child.parent() else never, child)
     else => self
   }
+}
+
+pub spec fn History.after_adopting(self, parent: Attempt, child: Attempt) -> History {
+  History {
+    ..self,
+    adopted: @adopted.with_key(child),
+    awaited: @awaited.without(parent),
+    told: @told.with_entry(parent, @news_of(child)),
+  }
+}
+
+pub spec fn History.after_canceling(self, parent: Attempt, child: Attempt) -> History {
+  History {
+    ..self,
+    canceled: @canceled.with_key(child),
+    awaited: @awaited.without(parent),
+    told: @told.with_entry(parent, @news_of(parent).with_key(child)),
+  }
+}
+
+pub spec fn History.news_of(self, attempt: Attempt) -> SpecSet<Attempt> {
+  @told.get(attempt) else SpecSet<Attempt>()
 }
 
 // The edit was really made, and each attempt from its author up to this one has handed it up.
