@@ -1,7 +1,7 @@
 // What has become of every attempt, on all the vaults together. No node knows this, and it takes
 // no memory: it's only for proofs. Its `require` lines are the rules that a node has to keep.
 import ./attempts { Attempt, Edit, Try }
-import ./protocol { Effect, Event, Message }
+import ./protocol { Effect, Event, Message, Packet }
 
 pub spec data History {
   hosts: SpecMap<Attempt, Size>,  // Each attempt that was called, and on which vault.
@@ -28,6 +28,7 @@ pub spec fn History.is_sound(self) -> Bool {
   @hosts.has(Attempt.root())
     and (every attempt: Attempt { @is_sound_at(attempt) })
     and @calls_are_ordered()
+    and (@started.has(Attempt.root()) or not @told.has(Attempt.root()))
 }
 
 // No attempt both succeeds and fails, or is both adopted and canceled. A parent waits only for a
@@ -42,7 +43,10 @@ spec fn History.is_sound_at(self, attempt: Attempt) -> Bool {
     and (if @adopted.has(attempt) { @succeeded.has(attempt) and not @canceled.has(attempt) })
     and (if @canceled.has(attempt) { @hosts.has(attempt) and attempt.path.size > 1 })
     and if @awaited.get(attempt) is some(child) {
-      is_child(child, attempt) and @started.has(attempt) and @is_unsettled(child)
+      is_child(child, attempt)
+        and @started.has(attempt)
+        and @is_unsettled(child)
+        and (@started.has(child) or identical(@news_of(child), @news_of(attempt)))
     }
 }
 
@@ -179,19 +183,38 @@ pub spec fn History.vouches_for(self, attempt: Attempt, edits: [Edit]) -> Bool {
   @succeeded.has(attempt) and every made in edits { @has_reached(made, attempt) }
 }
 
-// Whether a message to this vault tells the truth.
-pub spec fn History.backs(self, message: Message, to: Size) -> Bool {
+// These branches have all really failed.
+pub spec fn History.confirms(self, known: Set<Attempt>) -> Bool {
+  every branch in known { @has_failed(branch) }
+}
+
+// These branches include all that the attempt has been told of.
+pub spec fn History.keeps_up(self, known: Set<Attempt>, attempt: Attempt) -> Bool {
+  every branch: Attempt {
+    if @news_of(attempt).has(branch) { known.has(branch) }
+  }
+}
+
+// Whether a message to this vault tells the truth, and the canceled branches that come with it are
+// all that the work it leads to has to know.
+pub spec fn History.backs(self, message: Message, to: Size, known: Set<Attempt>) -> Bool {
   match message {
-    :run(attempt) => @hosts.get(attempt) == to
-    :status(attempt, :succeeded(edits)) => @vouches_for(attempt, edits)
+    :run(attempt) =>
+      @hosts.get(attempt) == to and (@started.has(attempt) or @keeps_up(known, attempt))
+    :status(attempt, :succeeded(edits)) =>
+      @vouches_for(attempt, edits) and @keeps_up(known, attempt)
     :request(:prepare(needed)) => @vouches_for(Attempt.root(), needed)
     else => true
   }
 }
 
+pub spec fn History.backs_packet(self, packet: Packet) -> Bool {
+  @confirms(packet.canceled) and @backs(packet.message, packet.to, packet.canceled)
+}
+
 pub spec fn History.backs_all(self, effects: [Effect]) -> Bool {
   every effect in effects {
-    if effect is :send(packet) { @backs(packet.message, packet.to) }
+    if effect is :send(packet) { @backs_packet(packet) }
   }
 }
 
@@ -200,25 +223,27 @@ pub spec fn History.backs_all(self, effects: [Effect]) -> Bool {
 pub spec fn History.leads_to(self, later: History, vault: Size) -> Bool {
   (every made: Edit {
     if @edits.has(made) { later.edits.has(made) }
-  })
-    and (every attempt: Attempt {
-      if @hosts.has(attempt) { later.hosts.get(attempt) == @hosts.get(attempt) }
+  }) and every attempt: Attempt { @leads_to_at(later, vault, attempt) }
+}
+
+spec fn History.leads_to_at(self, later: History, vault: Size, attempt: Attempt) -> Bool {
+  is_elsewhere = later.hosts.get(attempt) != vault
+  (if @hosts.has(attempt) { later.hosts.get(attempt) == @hosts.get(attempt) })
+    and (if @started.has(attempt) { later.started.has(attempt) })
+    and (if @succeeded.has(attempt) { later.succeeded.has(attempt) })
+    and (if @adopted.has(attempt) { later.adopted.has(attempt) })
+    and (if @has_failed(attempt) { later.has_failed(attempt) })
+    and (if is_elsewhere {
+      later.started.has(attempt) == @started.has(attempt)
+        and later.succeeded.has(attempt) == @succeeded.has(attempt)
+        and later.failed.has(attempt) == @failed.has(attempt)
+        and later.latest_call.get(attempt) == @latest_call.get(attempt)
+        and later.awaited.get(attempt) == @awaited.get(attempt)
     })
-    and (every attempt: Attempt {
-      if @succeeded.has(attempt) { later.succeeded.has(attempt) }
-    })
-    and (every attempt: Attempt {
-      if @adopted.has(attempt) { later.adopted.has(attempt) }
-    })
-    and every attempt: Attempt {
-      if later.hosts.get(attempt) != vault {
-        later.started.has(attempt) == @started.has(attempt)
-          and later.succeeded.has(attempt) == @succeeded.has(attempt)
-          and later.failed.has(attempt) == @failed.has(attempt)
-          and later.latest_call.get(attempt) == @latest_call.get(attempt)
-          and later.awaited.get(attempt) == @awaited.get(attempt)
-      }
-    }
+    and if @hosts.has(attempt)
+        and (is_elsewhere or @succeeded.has(attempt) or not later.started.has(attempt)) {
+          identical(later.news_of(attempt), @news_of(attempt))
+        }
 }
 
 // The history has no success that these events lack, and misses none of their failures.

@@ -57,7 +57,7 @@ pub fn Node.begin_change(edit self, edit out: Outbox) {
 }
 
 pub fn Node.receive(edit self, packet: Packet, edit out: Outbox) {
-  proved require @agrees_with(out.history), out.history.backs(packet.message, @id())
+  proved require @agrees_with(out.history), out.history.backs_packet(packet), packet.to == @id()
 
   claim @has_led(old out.history, out.history)
 
@@ -120,7 +120,7 @@ pub fn Node.restart(edit self, edit out: Outbox) {
 // Begins the commit, or the abort, once the top of the change has ended.
 fn Node.end_work(edit self, status: Status, edit out: Outbox) {
   proved require @agrees_with(out.history),
-    out.history.backs(:status(Attempt.root(), status), @id())
+    @worker.can_back(:status(Attempt.root(), status), out.history)
 
   claim @has_led(old out.history, out.history)
 

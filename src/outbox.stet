@@ -4,6 +4,7 @@
 // can note only what that history allows, and send only what it backs.
 import ./attempts { Attempt }
 import ./history { History }
+import ./news
 import ./plan { Millis }
 import ./protocol { Effect, Event, Packet, Timer }
 
@@ -12,7 +13,7 @@ pub type Outbox {
   pub readonly history: ProofOnly<History>,
   pub readonly drained: ProofOnly<List<Event>>,  // The events that have left the outbox.
 }
-  claim @history.is_sound()
+  claim @history.is_sound() and news.has_spread(@history)
   claim @history.matches(@drained + events_in(@effects))
   claim @history.backs_all(@effects)
   claim every method except [drain] { @drained == old @drained }
@@ -28,6 +29,7 @@ pub fn Outbox.new(home: Size) -> Outbox {
   claim result.effects.is_empty() and result.drained.is_empty()
   claim identical(result.history, History.new(home))
 
+  proof news.has_spread_at_first(home)
   Outbox { effects: [], history: proof_only(History.new(home)), drained: proof_only([]) }
 }
 
@@ -36,6 +38,7 @@ pub fn Outbox.note(edit self, take event: Event) {
 
   claim identical(@history, (old @history).after(event))
 
+  proof news.spreads_with_an_event(@history, event)
   @history = proof_only(@history.after(event))
   @effects.push(:note(event))
 }
@@ -46,11 +49,12 @@ pub fn Outbox.note_call(edit self, parent: Attempt, child: Attempt, host: Size) 
 
   claim identical(@history, (old @history).after_call(parent, child, host))
 
+  proof news.spreads_with_a_call(@history, parent, child, host)
   @history = proof_only(@history.after_call(parent, child, host))
 }
 
 pub fn Outbox.send(edit self, take packet: Packet) {
-  proved require @history.backs(packet.message, packet.to)
+  proved require @history.backs_packet(packet)
 
   claim identical(@history, old @history)
 

@@ -8,7 +8,7 @@ import ./outbox { Outbox, events_in }
 import ./plan { Plan }
 import ./protocol { Effect, Event, Packet, Timer }
 import ./vault { Vault, is_installed }
-import ./worker { Patience }
+import ./worker { Patience, Worker }
 
 pub data Outcome { decision: Decision, vaults: List<Vault>, log: List<Entry> }
 pub data Entry { time: Int, vault: Size, event: Event }
@@ -44,7 +44,7 @@ pub type Happening =
 spec fn Happening.is_possible(self, vault: Size, history: History) -> Bool {
   match self {
     :begin => history.hosts.get(Attempt.root()) == vault
-    :arrival(packet) => history.backs(packet.message, vault)
+    :arrival(packet) => packet.to == vault and history.backs_packet(packet)
     :alarm(_, _) | :crash | :restart => true
   }
 }
@@ -80,6 +80,11 @@ pub fn run(plan: Plan, conditions: Conditions, patience: Patience) -> Outcome {
   proved require plan.is_ordered()
 
   claim result.keeps_only_successes(plan)
+
+  // Every edit and every undo goes through these two, whose claims say what a failed branch
+  // restores.
+  claim never uses Vault.revise except [Worker.revise]
+  claim never uses Vault.cancel except [Worker.cancel]
 
   run_watched(plan, conditions, patience, (_, _) => {})
 }

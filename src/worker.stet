@@ -1,6 +1,7 @@
 // The rules by which a vault runs subtransactions, retries their children and stops orphans.
 import ./attempts { Attempt, Edit }
-import ./history { History, is_child, is_later }
+import ./history { History }
+import ./news { is_orphan, work_has_heard }
 import ./outbox { Outbox }
 import ./plan { Millis, Plan, calls_only_after, is_rising }
 import ./protocol { Failure, Message, Packet, Status }
@@ -51,22 +52,32 @@ pub type Worker {
   }
   claim every method { identical(@plan, old @plan) and @vault.id == old @vault.id }
 
-// All that this worker holds is true of the run's history.
+// All that this worker holds is true of the run's history, and its vault knows of every canceled
+// branch that its attempts have been told of.
 pub spec fn Worker.agrees_with(self, history: History) -> Bool {
-  (every attempt: Attempt {
-    if history.started.has(attempt) and history.hosts.get(attempt) == @vault.id {
-      @started.has(attempt)
-    }
-  })
+  @is_truthful(history)
+    and every attempt, _ in @running { history.keeps_up(@vault.canceled, attempt) }
+}
+
+spec fn Worker.is_truthful(self, history: History) -> Bool {
+  history.confirms(@vault.canceled)
+    and (every attempt: Attempt {
+      if history.started.has(attempt) and history.hosts.get(attempt) == @vault.id {
+        @started.has(attempt)
+      }
+    })
     and (every attempt, progress in @running {
       history.hosts.get(attempt) == @vault.id and progress.agrees_with(history, @plan, attempt)
     })
-    and (every attempt, status in @finished {
-      if status is :succeeded(edits) { history.vouches_for(attempt, edits) }
-    })
+    and (every attempt, status in @finished { @can_back(:status(attempt, status), history) })
     and if @vault.stage is :prepared(edits) | :committed(edits) {
       history.vouches_for(Attempt.root(), edits)
     }
+}
+
+// The message is true, and this vault knows all the canceled branches that go with it.
+pub spec fn Worker.can_back(self, message: Message, history: History) -> Bool {
+  history.backs(message, @vault.id, @vault.canceled)
 }
 
 spec fn Progress.agrees_with(self, history: History, plan: Plan, attempt: Attempt) -> Bool {
@@ -109,7 +120,8 @@ pub fn Worker.new(plan: Frozen<Plan>, id: Size, patience: Patience) -> Worker {
 }
 
 pub fn Worker.send(self, to: Size, take message: Message, edit out: Outbox) {
-  proved require out.history.backs(message, to)
+  proved require out.history.confirms(@vault.canceled),
+    out.history.backs(message, to, @vault.canceled)
 
   claim identical(out.history, old out.history)
 
@@ -118,9 +130,15 @@ pub fn Worker.send(self, to: Size, take message: Message, edit out: Outbox) {
 
 // Stops whatever is running for a failed branch, and undoes the branch's edits.
 pub fn Worker.cancel(edit self, branch: Attempt, edit out: Outbox) {
-  proved require @agrees_with(out.history)
+  proved require @is_truthful(out.history), out.history.has_failed(branch)
 
-  claim @agrees_with(out.history) and identical(out.history, old out.history)
+  claim @is_truthful(out.history) and identical(out.history, old out.history)
+  claim every known: Attempt {
+    @vault.canceled.has(known) == (known == branch or (old @vault.canceled).has(known))
+  }
+
+  // Only a branch that has really failed is undone, and all the other edits stay as they were.
+  claim @vault.tentative == (old @vault.tentative).filter(made => not made.author.is_within(branch))
   claim every attempt: Attempt {
     @running.get(attempt)
       == if attempt.is_within(branch) { none } else { (old @running).get(attempt) }
@@ -139,7 +157,7 @@ pub fn Worker.cancel(edit self, branch: Attempt, edit out: Outbox) {
 // orphan.
 pub fn Worker.answer(edit self, request: Request, edit out: Outbox) -> Reply {
   proved require @agrees_with(out.history)
-  proved require out.history.backs(:request(request), @vault.id)
+  proved require @can_back(:request(request), out.history)
 
   claim @agrees_with(out.history) and identical(out.history, old out.history)
 
@@ -175,7 +193,7 @@ pub fn Worker.crash(edit self) {
 
 // Starts an attempt if it's new, and otherwise tells its parent how it's doing.
 pub fn Worker.run(edit self, attempt: Attempt, edit out: Outbox) {
-  proved require @agrees_with(out.history), out.history.hosts.get(attempt) == @vault.id
+  proved require @agrees_with(out.history), @can_back(:run(attempt), out.history)
 
   claim @has_led(old out.history, out.history)
 
@@ -217,11 +235,7 @@ pub fn Worker.resume(edit self, attempt: Attempt, edit out: Outbox) {
 
     @running[attempt].next_step += 1
     match step {
-      :revise(part, design) => {
-        made = @vault.revise(attempt, part, design)
-        @running[attempt].edits.push(made)
-        out.note(:revised(made))
-      }
+      :revise(part, design) => @revise(attempt, part, design, edit out)
       :work(length) => return out.set_timer(length, :resume(attempt))
       :reject(reason) => return @abandon(attempt, :rejected(reason), edit out)
       :call(alternatives) => return @call_first(attempt, alternatives, edit out)
@@ -231,10 +245,41 @@ pub fn Worker.resume(edit self, attempt: Attempt, edit out: Outbox) {
   @succeed(attempt, edit out)
 }
 
+fn Worker.revise(edit self, attempt: Attempt, part: Str, design: Str, edit out: Outbox) {
+  proved require @agrees_with(out.history), @running.has(attempt), @running[attempt].call is none
+
+  // Unless it's an orphan's, an edit is never made on top of a failed branch's, wherever and
+  // however that branch failed. The news has always reached this vault first.
+  claim if not is_orphan(old out.history, attempt) {
+    every made in old @vault.tentative {
+      every branch: Attempt {
+        if (old out.history).has_failed(branch) { not made.author.is_within(branch) }
+      }
+    }
+  }
+
+  claim @has_led(old out.history, out.history)
+  claim @running.get(attempt) is some(progress)
+    and progress.call is none
+    and progress.next_step == (old @running)[attempt].next_step
+
+  prove every branch: Attempt {
+    if not is_orphan(out.history, attempt) and out.history.has_failed(branch) {
+      any known in @vault.canceled { branch.is_within(known) }
+    }
+  } by {
+    work_has_heard(out.history, attempt, branch)
+  }
+
+  made = @vault.revise(attempt, part, design)
+  @running[attempt].edits.push(made)
+  out.note(:revised(made))
+}
+
 // A child's status counts only while its parent is waiting for that very attempt. So a success
 // that arrives after the parent has given up hands nothing up.
 pub fn Worker.hear(edit self, child: Attempt, status: Status, edit out: Outbox) {
-  proved require @agrees_with(out.history), out.history.backs(:status(child, status), @vault.id)
+  proved require @agrees_with(out.history), @can_back(:status(child, status), out.history)
 
   claim @has_led(old out.history, out.history)
 
@@ -346,7 +391,7 @@ fn Worker.abandon(edit self, attempt: Attempt, failure: Failure, edit out: Outbo
 
 fn Worker.finish(edit self, attempt: Attempt, take status: Status, edit out: Outbox) {
   proved require @agrees_with(out.history)
-  proved require if status is :succeeded(edits) { out.history.vouches_for(attempt, edits) }
+  proved require @can_back(:status(attempt, status), out.history)
 
   claim @agrees_with(out.history) and identical(out.history, old out.history)
 
@@ -356,7 +401,7 @@ fn Worker.finish(edit self, attempt: Attempt, take status: Status, edit out: Out
 
 // The top of the change has no parent, so it reports to its own vault, where the coordinator is.
 fn Worker.report(self, attempt: Attempt, status: Status, edit out: Outbox) {
-  proved require if status is :succeeded(edits) { out.history.vouches_for(attempt, edits) }
+  proved require @agrees_with(out.history), @can_back(:status(attempt, status), out.history)
 
   claim identical(out.history, old out.history)
 
