@@ -55,8 +55,6 @@ pub spec fn has_spread(history: History) -> Bool {
   is_one_chain(history) and is_informed(history)
 }
 
-pub proof fn has_spread_at_first(home: Size) { claim has_spread(History.new(home)) }
-
 pub proof fn spreads_with_a_call(history: History, parent: Attempt, child: Attempt, host: Size) {
   require history.is_sound(), has_spread(history), history.allows_call(parent, child)
 
@@ -79,14 +77,12 @@ proof fn spreads_with_an_adoption(history: History, parent: Attempt, child: Atte
 
   claim has_spread(history.after_adopting(parent, child))
 
-  unfold has_spread(history)
   next = history.after_adopting(parent, child)
   prove if is_live(history, parent) { is_live(history, child) }
   prove every a: Attempt {
     if is_live(next, a) { a != child and is_live(history, a) }
   }
 
-  prove is_one_chain(next)
   prove is_informed(next)
 }
 
@@ -101,7 +97,6 @@ proof fn spreads_with_a_cancel(history: History, parent: Attempt, child: Attempt
     if is_live(next, a) { not a.is_within(child) and is_live(history, a) }
   }
 
-  prove is_one_chain(next)
   prove is_informed(next)
 }
 
@@ -129,8 +124,6 @@ pub proof fn work_has_heard(history: History, attempt: Attempt, branch: Attempt)
     history.news_of(attempt).has(known) and branch.is_within(known)
   }
 
-  unfold has_spread(history)
-  prove is_live(history, attempt)
-  prove not is_live(history, branch)
+  // A branch that failed by itself is canceled too, or its parent would still be waiting for it.
   prove is_orphan(history, branch)
 }

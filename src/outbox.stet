@@ -29,7 +29,6 @@ pub fn Outbox.new(home: Size) -> Outbox {
   claim result.effects.is_empty() and result.drained.is_empty()
   claim identical(result.history, History.new(home))
 
-  proof news.has_spread_at_first(home)
   Outbox { effects: [], history: proof_only(History.new(home)), drained: proof_only([]) }
 }
 

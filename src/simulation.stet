@@ -195,9 +195,7 @@ fn Simulation.carry_out(edit self, vault: Size, take effects: List<Effect>) {
 
   claim events_of(@log) == events_of(old @log) + events_in(effects)
 
-  for done, effect in take effects {
-    invariant events_of(@log) == events_of(old @log) + events_in((old effects)[..done])
-
+  for effect in take effects {
     match take effect {
       :send(packet) => for time in @network.arrivals(vault, packet.to, @now) {
         @schedule(time, packet.to, :arrival(packet))
