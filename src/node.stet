@@ -98,7 +98,7 @@ pub fn Node.wake(edit self, timer: Timer, edit out: Outbox) {
 pub fn Node.crash(edit self, edit out: Outbox) {
   proved require @agrees_with(out.history)
 
-  claim @has_led(old out.history, out.history)
+  claim @has_led(old out.history, out.history) and @worker.has_forgotten_its_work()
 
   @worker.crash()
   out.note(:crashed)

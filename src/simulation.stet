@@ -172,6 +172,9 @@ fn Machine.undergo(edit self, happening: Happening, edit out: Outbox) {
   claim if happening is :arrival(_) and old @crashes_in_progress > 0 { identical(out, old out) }
   claim if happening is :alarm(_, boot) and boot < old @boot { identical(out, old out) }
   claim if happening is :crash { @boot > old @boot } else { @boot == old @boot }
+  claim if happening is :crash and old @crashes_in_progress == 0 {
+    @node.worker.has_forgotten_its_work()
+  }
 
   is_up = @crashes_in_progress == 0
   match happening {

@@ -178,9 +178,14 @@ pub fn Worker.answer(edit self, request: Request, edit out: Outbox) -> Reply {
   reply
 }
 
+// After a crash, a success mustn't be remembered, since its edits are gone. Its parent has to try
+// it again.
+pub spec fn Worker.has_forgotten_its_work(self) -> Bool {
+  @running.is_empty() and @finished.is_empty() and @vault.tentative.is_empty()
+}
+
 pub fn Worker.crash(edit self) {
-  // A success mustn't be remembered, since its edits are gone. Its parent has to try it again.
-  claim @running.is_empty() and @finished.is_empty() and @vault.tentative.is_empty()
+  claim @has_forgotten_its_work()
   claim identical(@started, old @started)
   claim every history: History {
     if (old self).agrees_with(history) { @agrees_with(history) }
