@@ -24,8 +24,8 @@ SPEC.md is a short brief. These are the readings that the program takes, for the
 - Each surviving edit raises its part's revision by one, even if the design is the same. An undone
   edit's number is used again.
 - Part names are unique across vaults. Subtransaction names needn't be.
-- A crash that loses a finished child's edits goes unnoticed until the vote, so that child isn't
-  retried. Until then, later work on that vault sees the permanent revisions.
+- Once a parent has heard of a child's success, a crash that loses the child's edits goes unnoticed
+  until the vote, so it isn't retried. Until then, later work there sees the permanent revisions.
 - A crash that loses only a failed branch's edits doesn't cause a no.
 - If the change's own vault crashes before it has decided, the change aborts when that vault
   restarts. A vault that has voted yes waits for the decision, however long that takes.
@@ -33,7 +33,8 @@ SPEC.md is a short brief. These are the readings that the program takes, for the
   "Orphans stopped" leaves out one that had already finished or crashed, whose edits go all the same.
 - "Failed attempts" includes the failures of orphans' own children.
 - `--timeout` is rounded up to a multiple of 5 ms. It limits a vault's silence, and not how long a
-  child may work.
+  child may work. A parent asks five times in each timeout, so it gives up as much as a fifth late.
+- A child that finished, but whose vault crashed before its success got through, is retried as lost.
 - Every outage ends and `--loss` is at most 99, so every run ends. Times and starting revisions go
   from 0 to 4294967295.
 - A vault's packets to itself are never delayed, lost or repeated.

@@ -74,23 +74,46 @@ comment. Times are simulated milliseconds.
   decision is announced (src/coordinator.stet).
 
 ## What's proved, and what's tested
-Proved:
-- If one vault has committed, every vault has its whole share of the surviving edits on disk, and
-  none has aborted. No vault is asked to vote while any still takes work. Both hold for the real
-  vault and coordinator rules, with any number of vaults, under any crashes and any lost, late or
-  repeated messages (src/agreement.stet). The code that routes those messages is only tested.
-- A vault votes yes only if it holds exactly the edits that it's asked about, and a crash erases the
-  edits that it hasn't voted on. So one that lacks a needed edit votes no.
-- A vault's permanent revisions change only when it commits, and then to the edits that it voted for.
+Proved of the code that the command runs, routing included, for every plan that it reads and
+whenever packets, timers and crashes come. These proofs follow a history of every attempt
+(src/history.stet), which takes no memory.
+- An edit becomes permanent, or is handed to the report as surviving, only if its subtransaction and
+  every ancestor succeeded, and none of them ever failed or was canceled by its parent. Nothing else
+  changes a permanent revision (`Outcome.keeps_only_successes` in src/simulation.stet).
+  "Succeeded" is what its own vault logged. That it took the plan's steps first is only tested.
+- Work that isn't an orphan never edits a vault that still holds an edit of a failed branch,
+  wherever that branch failed (`Worker.revise`, src/news.stet). What an orphan sees is only tested.
+- A vault cancels only a branch that has really failed, and leaves its other edits as they were
+  (`Worker.cancel`). A crash still loses them, as NOTES.md says.
+
+Proved of one vault or machine:
 - When a vault cancels a branch, each part shows the revision that it had before the branch's edits,
   if nothing else edited it meanwhile (src/restoration.stet).
 - A vault neither runs work nor holds a tentative edit for a branch that it knows has failed, and
   runs nothing once it's swept.
+- A vault votes yes only if it holds exactly the edits that it's asked about, and a crash erases the
+  edits that it hasn't voted on. So one that lacks a needed edit votes no.
+- A vault's permanent revisions change only when it commits, and then to the edits it voted for.
+- A crash erases what was running and what had finished, but not which attempts were started. No
+  packet reaches a machine that's down, and no timer that's marked as older than its last crash
+  rings. That timers are marked rightly is only tested.
 
-Only tested, on thousands of random trees and faults, against a one-machine model (src/model.tests):
-- The surviving edits are just those whose subtransaction and ancestors all succeeded.
-- News of a failure reaches a vault before the work that follows it, so that work builds on the
-  revisions that the parent saw.
+Proved of the real vault and coordinator rules, with any number of vaults, under any crashes and any
+lost, late or repeated messages (src/agreement.stet). Here the code that routes the messages is only
+tested.
+- If one vault has committed, every vault has its whole share of the surviving edits on disk, and
+  none has aborted.
+- No vault is asked to vote while any still takes work.
+
+None of that says that a change ever commits, or that a run ends or never panics. The following is
+only tested, on thousands of random trees, faults and timeouts. Each run is compared with a
+one-machine model (src/model.tests), and its packets and timers are watched (src/observer.tests).
+- A change that should commit does, with all of its edits, after the right retries and alternatives.
+- Every edit builds on just the revisions that the model has, less any that a crash erased. When a
+  vault votes, it holds no orphan's edit.
+- Every "lost" follows a crash, and a vault never reports a success that a crash erased. Every "no
+  answer" follows a whole timeout of unanswered questions, which an outage or the network explains.
+- A vault does nothing while it's down, and its timers from before a crash never ring.
 - Every vault learns the outcome, and a change aborts only for the reason that's printed.
 
 The plan reader, the network and the report are tested by examples.

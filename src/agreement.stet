@@ -3,6 +3,8 @@
 // A Cluster joins the real coordinator to any number of real vaults. Its methods are the things
 // that can happen, in any order. A message that was ever sent may be delivered at any later time,
 // any number of times or never, which covers every delay, loss and repeat.
+//
+// It holds for any list of surviving edits. The claim on `simulation.run` says which those can be.
 import ./attempts { Attempt, Edit, Revision }
 import ./coordinator { Coordinator, Phase }
 import ./vault { Reply, Request, Stage, Vault }

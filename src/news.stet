@@ -124,6 +124,6 @@ pub proof fn work_has_heard(history: History, attempt: Attempt, branch: Attempt)
     history.news_of(attempt).has(known) and branch.is_within(known)
   }
 
-  // A branch that failed by itself is canceled too, or its parent would still be waiting for it.
+  // A failed branch that was still live would be the end of the chain, where this attempt is.
   prove is_orphan(history, branch)
 }

@@ -1,4 +1,5 @@
 // A proof that a failed branch leaves no trace in a vault. It's no part of the command.
+// That a vault is told of the failure in time is the claim on `Worker.revise`.
 import ./attempts { Attempt, Edit }
 import ./vault { Vault }
 
