@@ -1,5 +1,6 @@
 import ./attempts { Attempt }
 import ./parser
+import ./protocol { Failure }
 
 // The change edits a gear, and then has the shafts vault run a child on the housings vault.
 const plan_text = """
@@ -61,6 +62,29 @@ test "a child is retried if its vault crashes after it finished, but before its 
   expect outcome.time_of(2, :succeeded(bore)) == 502
   expect outcome.time_of(1, :gave_up(bore, :lost)) is not none
   expect outcome.decision is :commit(_) and outcome.revisions() == changed
+}
+
+test "a child that a crash erased is retried, even if word that it failed got out first" {
+  plan = parser.parse("""
+    vault office
+    vault gears
+    change gearbox on office
+      try measure on gears
+      try helical on gears
+        reject too much axial load
+      or spur on gears
+    crash gears at 200 for 1
+    """)
+
+  // The rejection is lost. But a late answer about `measure` tells office that `helical` is
+  // canceled, and office's next question tells gears so, after its crash.
+  outcome = run(plan, Conditions { seed: 97, max_delay: 60, loss: 30 }, Patience {})
+  endings: List<(Int, Failure)> = outcome.log.filter_map(entry => {
+    :gave_up(child, failure) = entry.event else return none
+    (child.last_try().number, failure)
+  })
+
+  expect endings == [(1, :lost), (2, :rejected("too much axial load"))]
 }
 
 test "a vault that crashes after its yes still commits" {
