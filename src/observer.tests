@@ -12,13 +12,14 @@ data PendingTimer { due: Int, vault: Size, timer: Timer }
 // When a parent last had news of its child, or else called it, and how often it has asked since.
 data Silence { since: Int, questions: Int = 0 }
 
+type Fate = running | succeeded | failed(Failure)
+
 pub type Observer {
   plan: Plan,
   conditions: Conditions,
   timeout: Int,
   down: Set<Size> = Set(),
-  alive: Map<Attempt, Size> = Map(),  // Each started attempt's vault, until that crashes.
-  erased: Set<Attempt> = Set(),       // The attempts whose vault has crashed since they started.
+  fates: Map<Attempt, Fate> = Map(),  // What has become of each attempt that started.
   silences: Map<Attempt, Silence> = Map(),
   timers: List<PendingTimer> = [],  // Those that no crash has erased.
 }
@@ -41,15 +42,16 @@ pub fn Observer.see(edit self, turn: Scheduled, effects: [Effect]) {
 
   for effect in effects {
     match effect {
-      :note(:started(attempt)) => @alive[attempt] = turn.vault
+      :note(:started(attempt)) => @fates[attempt] = :running
+      :note(:succeeded(attempt)) => @fates[attempt] = :succeeded
+      :note(:failed(attempt, failure)) => @fates[attempt] = :failed(failure)
+      :note(:orphan_stopped(attempt)) => @fates[attempt] = :failed(:refused)
       :note(:gave_up(child, failure)) => @check_cause(child, failure, turn)
       :note(:crashed) => {
         @down.add(turn.vault)
-        for attempt, vault in @alive {
-          if vault == turn.vault { @erased.add(attempt) }
+        for attempt in @fates.keys() {
+          if @plan.task_of(attempt).vault == turn.vault { @fates[attempt] = :failed(:lost) }
         }
-
-        @alive.retain((_, vault) => vault != turn.vault)
       }
       :note(:restarted) => _ = @down.swap_remove(turn.vault)
       :send(packet) => match packet.message {
@@ -66,13 +68,15 @@ fn is_status_of(effect: Effect, child: Attempt) -> Bool {
   effect is :send(packet) and packet.message is :status(attempt, _) and attempt == child
 }
 
-// A vault says "lost" only of an attempt that a crash erased, and never that one is doing well.
+// A vault reports just what has become of an attempt. One that never started was refused.
 fn Observer.check_report(self, attempt: Attempt, status: Status) {
-  match status {
-    :failed(:lost) => expect @erased.has(attempt)
-    :failed(:refused) => {}
-    else => expect @alive.has(attempt)
+  reported: Fate = match status {
+    :running => :running
+    :succeeded(_) => :succeeded
+    :failed(failure) => :failed(failure)
   }
+
+  expect reported == (@fates.get(attempt) else Fate.failed(:refused))
 }
 
 // A parent asks at most five times without an answer.
