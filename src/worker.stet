@@ -33,7 +33,7 @@ pub type Worker {
   // the second run would be handed the results of the first one's children.
   started: Set<Attempt> = Set(),
 
-  // These are in memory.
+  // These are in memory. An attempt that has started is in one or the other, until a crash.
   running: Map<Attempt, Progress> = Map(),
   finished: Map<Attempt, Status> = Map(),
 }
@@ -145,12 +145,27 @@ pub fn Worker.cancel(edit self, branch: Attempt, edit out: Outbox) {
   }
 
   if @vault.canceled.has(branch) { return }
-  for attempt, _ in @running {
-    if attempt.is_within(branch) { out.note(:orphan_stopped(attempt)) }
-  }
-
+  @record_orphans(branch, edit out)
   @running.retain((attempt, _) => not attempt.is_within(branch))
   for made in @vault.cancel(branch).reversed() { out.note(:undone(made)) }
+}
+
+// Whatever runs for this branch is about to be stopped. That's remembered, so that it can be told
+// from work that a crash erased.
+fn Worker.record_orphans(edit self, branch: Attempt, edit out: Outbox) {
+  proved require @is_truthful(out.history)
+
+  claim @is_truthful(out.history) and identical(out.history, old out.history)
+  claim identical(self, Worker { ..old self, finished: @finished })
+
+  for attempt, _ in @running {
+    invariant identical(out.history, old out.history)
+    invariant every done, status in @finished { @can_back(:status(done, status), out.history) }
+
+    if not attempt.is_within(branch) { continue }
+    out.note(:orphan_stopped(attempt))
+    @finished[attempt] = :failed(:refused)
+  }
 }
 
 // The coordinator speaks only once the top of the change has ended, so whatever still runs is an
@@ -161,7 +176,7 @@ pub fn Worker.answer(edit self, request: Request, edit out: Outbox) -> Reply {
 
   claim @agrees_with(out.history) and identical(out.history, old out.history)
 
-  for attempt, _ in @running { out.note(:orphan_stopped(attempt)) }
+  @record_orphans(Attempt.root(), edit out)
   @running.clear()
 
   before = copy @vault.stage
@@ -206,10 +221,10 @@ pub fn Worker.run(edit self, attempt: Attempt, edit out: Outbox) {
     ending
   } else if @running.has(attempt) {
     :running
-  } else if @vault.is_canceled(attempt) or @vault.stage is not :open {
-    :failed(:refused)
   } else if @started.has(attempt) {
     :failed(:lost)
+  } else if @vault.is_canceled(attempt) or @vault.stage is not :open {
+    :failed(:refused)
   } else {
     @started.add(attempt)
     @running[attempt] = Progress {}
