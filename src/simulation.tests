@@ -1,3 +1,4 @@
+import tasks
 import ./attempts { Attempt }
 import ./parser
 import ./protocol { Failure }
@@ -118,4 +119,18 @@ test "a change fails when a vault is away for all of its tries" {
 test "a vault stays down until the last of its overlapping crashes ends" {
   outcome = run_with("crash shafts at 0 for 100\ncrash shafts at 20 for 30")
   expect outcome.time_of(1, :restarted) == 100 and outcome.revisions() == changed
+}
+
+test "a deep tree with an edit at each level runs in little memory" {
+  var text = "vault v\n part p r0 old\nchange deep on v\n", indent = " "
+  for _ in 0..400 {
+    text += "{indent}edit p new\n{indent}try next on v\n"
+    indent += " "
+  }
+
+  revisions = tasks.isolated(limits: tasks.Limits { memory: 64 << 20 }, () => {
+    run(parser.parse(text), Conditions {}, Patience {}).revisions()
+  })
+
+  expect revisions == ["r400 new"]
 }
