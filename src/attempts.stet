@@ -5,17 +5,18 @@ pub data Try { task: Size, number: Int }
 
 // One run of a subtransaction, named by the tries that lead to it from the top of the change. Any
 // vault can tell from two names whether one descends from the other, without asking anybody.
-pub data Attempt { path: List<Try> } where path.size > 0
+// Every edit and packet holds names, so copies of one share its path.
+pub data Attempt { path: Frozen<List<Try>> } where path.size > 0
 
 // The change itself, which is the plan's first task and is tried once.
-pub fn Attempt.root() -> Attempt { Attempt { path: [Try { task: 0, number: 1 }] } }
+pub fn Attempt.root() -> Attempt { Attempt { path: Frozen.of([Try { task: 0, number: 1 }]) } }
 
 pub fn Attempt.child(self, task: Size, number: Int) -> Attempt {
-  Attempt { path: @path + [Try { task, number }] }
+  Attempt { path: Frozen.of(@path.value + [Try { task, number }]) }
 }
 
 pub fn Attempt.parent(self) -> Attempt? {
-  if @path.size == 1 { none } else { Attempt { path: @path[..@path.size - 1] } }
+  if @path.size == 1 { none } else { Attempt { path: Frozen.of(copy @path[..@path.size - 1]) } }
 }
 
 pub fn Attempt.last_try(self) -> Try { @path[@path.size - 1] }
@@ -26,7 +27,7 @@ pub fn Attempt.is_within(self, branch: Attempt) -> Bool {
     == (branch.path.size <= @path.size
       and every depth in 0..branch.path.size { @path[depth] == branch.path[depth] })
 
-  branch.path.size <= @path.size and @path[..branch.path.size] == branch.path
+  branch.path.size <= @path.size and @path[..branch.path.size] == branch.path.value
 }
 
 pub data Revision { number: Int, design: Text }

@@ -1,17 +1,19 @@
 import ./attempts { Attempt, Revision }
 
-const shaft_edit = Edit {
-  author: Attempt.root(),
-  vault: 1,
-  part: "input",
-  revision: Revision { number: 2, design: "hollow" },
+fn shaft_edit() -> Edit {
+  Edit {
+    author: Attempt.root(),
+    vault: 1,
+    part: "input",
+    revision: Revision { number: 2, design: "hollow" },
+  }
 }
 
 fn Coordinator.requests(self) -> List<Request?> { [@request_for(0), @request_for(1)] }
 
 fn voting() -> Coordinator {
   var coordinator = Coordinator.new(2)
-  coordinator.succeed([shaft_edit])
+  coordinator.succeed([shaft_edit()])
   for vault in 0..2 { _ = coordinator.hear(vault, :swept) }
   coordinator
 }
@@ -19,11 +21,11 @@ fn voting() -> Coordinator {
 test "nobody is asked to vote until every vault is swept" {
   var coordinator = Coordinator.new(2)
   expect coordinator.requests() == [none, none]
-  coordinator.succeed([shaft_edit])
+  coordinator.succeed([shaft_edit()])
   expect not coordinator.hear(1, :swept) and not coordinator.hear(1, :swept)
   expect coordinator.requests() == [:sweep, none]
   expect coordinator.hear(0, :swept)
-  expect coordinator.requests() == [:prepare([]), :prepare([shaft_edit])]
+  expect coordinator.requests() == [:prepare([]), :prepare([shaft_edit()])]
 }
 
 test "a commit takes a yes from every vault, and neither a repeat nor a late reply is one" {
@@ -31,7 +33,7 @@ test "a commit takes a yes from every vault, and neither a repeat nor a late rep
   expect not coordinator.hear(0, :yes) and not coordinator.hear(0, :yes)
   expect not coordinator.hear(1, :swept)
   expect coordinator.hear(1, :yes)
-  expect coordinator.phase == :decided(:commit([shaft_edit]))
+  expect coordinator.phase == :decided(:commit([shaft_edit()]))
 
   _ = coordinator.hear(0, :done)
   _ = coordinator.hear(1, :yes)

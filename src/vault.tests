@@ -1,6 +1,6 @@
-const root = Attempt.root()
-const helical = Attempt.root().child(1, 1)
-const spur = Attempt.root().child(2, 1)
+fn root() -> Attempt { Attempt.root() }
+fn helical() -> Attempt { Attempt.root().child(1, 1) }
+fn spur() -> Attempt { Attempt.root().child(2, 1) }
 
 fn gears() -> Vault {
   Vault.new(0, Map.of_pairs([
@@ -11,7 +11,7 @@ fn gears() -> Vault {
 
 test "an edit is seen at once, but isn't permanent" {
   var vault = gears()
-  _ = vault.revise(helical, "sun", "bronze")
+  _ = vault.revise(helical(), "sun", "bronze")
   expect vault.visible("sun") == Revision { number: 4, design: "bronze" }
   expect vault.visible("ring") == Revision { number: 7, design: "iron" }
   expect vault.permanent == gears().permanent
@@ -19,22 +19,22 @@ test "an edit is seen at once, but isn't permanent" {
 
 test "a failed branch restores its parent's tentative revision, and not the permanent one" {
   var vault = gears()
-  _ = vault.revise(root, "sun", "hardened")
-  own = vault.revise(helical, "sun", "helical")
-  childs = vault.revise(helical.child(3, 1), "ring", "helical")
+  _ = vault.revise(root(), "sun", "hardened")
+  own = vault.revise(helical(), "sun", "helical")
+  childs = vault.revise(helical().child(3, 1), "ring", "helical")
 
-  expect vault.cancel(helical) == [own, childs]
+  expect vault.cancel(helical()) == [own, childs]
   expect vault.visible("sun") == Revision { number: 4, design: "hardened" }
   expect vault.visible("ring") == Revision { number: 7, design: "iron" }
-  expect vault.revise(spur, "sun", "spur").revision.number == 5
+  expect vault.revise(spur(), "sun", "spur").revision.number == 5
 }
 
 test "canceling a branch covers its descendants, but not its siblings or its next try" {
   var vault = gears()
-  _ = vault.cancel(helical)
-  expect vault.is_canceled(helical) and vault.is_canceled(helical.child(3, 2))
-  expect not vault.is_canceled(root) and not vault.is_canceled(spur)
-  expect not vault.is_canceled(root.child(1, 2))
+  _ = vault.cancel(helical())
+  expect vault.is_canceled(helical()) and vault.is_canceled(helical().child(3, 2))
+  expect not vault.is_canceled(root()) and not vault.is_canceled(spur())
+  expect not vault.is_canceled(root().child(1, 2))
 }
 
 fn Vault.vote(edit self, needed: [Edit]) -> Reply {
@@ -44,7 +44,7 @@ fn Vault.vote(edit self, needed: [Edit]) -> Reply {
 
 test "a yes survives a crash, and a commit makes the last edit of each part permanent" {
   var vault = gears()
-  needed = [vault.revise(root, "sun", "hardened"), vault.revise(spur, "sun", "spur")]
+  needed = [vault.revise(root(), "sun", "hardened"), vault.revise(spur(), "sun", "spur")]
   expect vault.vote(needed) == :yes
   expect vault.permanent == gears().permanent
 
@@ -57,29 +57,29 @@ test "a yes survives a crash, and a commit makes the last edit of each part perm
 
 test "a vault that lost a needed edit votes no, even if later work is intact" {
   var vault = gears()
-  lost = vault.revise(root, "sun", "hardened")
+  lost = vault.revise(root(), "sun", "hardened")
   vault.crash()
-  kept = vault.revise(spur, "ring", "spur")
+  kept = vault.revise(spur(), "ring", "spur")
   expect vault.vote([lost, kept]) == :no
   expect vault.answer(:prepare([lost, kept])) == :no
 }
 
 test "a vault that lost only a failed branch's edit votes yes" {
   var vault = gears()
-  _ = vault.revise(helical, "sun", "helical")
+  _ = vault.revise(helical(), "sun", "helical")
   vault.crash()
-  expect vault.vote([vault.revise(spur, "sun", "spur")]) == :yes
+  expect vault.vote([vault.revise(spur(), "sun", "spur")]) == :yes
 }
 
 test "a vault that holds an edit which nobody handed up votes no" {
   var vault = gears()
-  _ = vault.revise(helical, "sun", "helical")
+  _ = vault.revise(helical(), "sun", "helical")
   expect vault.vote([]) == :no
 }
 
 test "late requests change nothing once the outcome is known" {
   var vault = gears()
-  needed = [vault.revise(root, "sun", "hardened")]
+  needed = [vault.revise(root(), "sun", "hardened")]
   expect vault.vote(needed) == :yes
   outcome = each(Request.commit, Request.abort)
   _ = vault.answer(outcome)
