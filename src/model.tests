@@ -216,6 +216,7 @@ fn Trial.check_against_model(self) {
   }
 
   @check_what_work_sees(model)
+  @check_durations()
 }
 
 // Whenever a vault makes an edit, even an orphan's, it holds just the edits that the model has
@@ -273,6 +274,19 @@ fn Trial.check_orphans(self) {
   }
 
   expect running.is_empty()
+}
+
+// An attempt that succeeds has spent all of its `work`, and nothing more unless it had children.
+fn Trial.check_durations(self) {
+  var starts = Map<Attempt, Int>()
+  for entry in @outcome.log {
+    if entry.event is :started(attempt) { starts[attempt] = entry.time }
+    :succeeded(attempt) = entry.event else continue
+    steps = @plan.task_of(attempt).steps
+    work = steps.sum(step => if step is :work(length) { Int(length) } else { 0 })
+    spent = entry.time - starts[attempt]
+    expect if steps.any(step => step is :call(_)) { spent >= work } else { spent == work }
+  }
 }
 
 fn Trial.edits_after_crashes(self) -> Int {

@@ -4,10 +4,11 @@
 import ./attempts { Attempt }
 import ./network { Conditions }
 import ./plan { Plan }
-import ./protocol { Effect, Failure, Status, Timer }
+import ./protocol { Effect, Failure, Packet, Status, Timer }
 import ./simulation { Scheduled }
 
 data PendingTimer { due: Int, vault: Size, timer: Timer }
+data Sent { time: Int, packet: Packet }
 
 // When a parent last had news of its child, or else called it, and how often it has asked since.
 data Silence { since: Int, questions: Int = 0 }
@@ -22,6 +23,7 @@ pub type Observer {
   fates: Map<Attempt, Fate> = Map(),  // What has become of each attempt that started.
   silences: Map<Attempt, Silence> = Map(),
   timers: List<PendingTimer> = [],  // Those that no crash has erased.
+  in_flight: List<Sent> = [],       // The packets that may still arrive.
 }
 
 pub fn Observer.new(plan: Plan, conditions: Conditions, timeout: Int) -> Observer {
@@ -30,6 +32,7 @@ pub fn Observer.new(plan: Plan, conditions: Conditions, timeout: Int) -> Observe
 
 pub fn Observer.see(edit self, turn: Scheduled, effects: [Effect]) {
   @check_downtime(turn, effects)
+  @check_network(turn, effects)
   if turn.happening is :arrival(packet) and not @down.has(turn.vault) {
     match packet.message {
       :run(child) => expect effects.any(effect => is_status_of(effect, child))
@@ -132,5 +135,26 @@ fn Observer.check_downtime(edit self, turn: Scheduled, effects: [Effect]) {
       :note(:restarted) => expect crashes.any(crash => crash.end() == turn.time)
       else => {}
     }
+  }
+}
+
+// A packet between vaults arrives within the delay, and never from or at one that's isolated.
+fn Observer.check_network(edit self, turn: Scheduled, effects: [Effect]) {
+  is_isolated = @plan.outages.any(outage => {
+    outage.kind is :isolate
+      and outage.vault == turn.vault
+      and outage.start <= turn.time < outage.end()
+  })
+
+  oldest = turn.time - @conditions.max_delay
+  @in_flight.retain(sent => sent.time >= oldest)
+  if turn.happening is :arrival(packet) and packet.from != turn.vault {
+    expect not is_isolated
+    expect @in_flight.any(sent => sent.time < turn.time and sent.packet == packet)
+  }
+
+  if is_isolated { return }
+  for effect in effects {
+    if effect is :send(packet) { @in_flight.push(Sent { time: turn.time, packet }) }
   }
 }

@@ -65,6 +65,13 @@ test "a child is retried if its vault crashes after it finished, but before its 
   expect outcome.decision is :commit(_) and outcome.revisions() == changed
 }
 
+test "a success that's already on its way when its vault crashes is taken, and ends in a no" {
+  bore = Attempt.root().child(1, 1).child(2, 1)
+  outcome = run_with("crash housings at 503 for 5")
+  expect outcome.time_of(2, :succeeded(bore)) == 502 and outcome.time_of(1, :adopted(bore)) == 503
+  expect outcome.decision == :abort(:voted_no(2)) and outcome.revisions() == unchanged
+}
+
 test "a child that a crash erased is retried, even if word that it failed got out first" {
   plan = parser.parse("""
     vault office
@@ -119,6 +126,20 @@ test "a change fails when a vault is away for all of its tries" {
 test "a vault stays down until the last of its overlapping crashes ends" {
   outcome = run_with("crash shafts at 0 for 100\ncrash shafts at 20 for 30")
   expect outcome.time_of(1, :restarted) == 100 and outcome.revisions() == changed
+}
+
+test "the change begins before a crash at 0, and any other work comes after a crash at its time" {
+  early = run_with("crash gears at 0 for 10")
+  expect early.log[0].event == :started(Attempt.root()) and early.time_of(0, :crashed) == 0
+  expect early.decision == :abort(:coordinator_crashed)
+
+  bore = Attempt.root().child(1, 1).child(2, 1)
+  expect run_with("crash housings at 502 for 0").time_of(2, :succeeded(bore)) is none
+}
+
+test "the longest steps take their whole time" {
+  outcome = run_with("  work 4294967295\n  work 4294967295")
+  expect outcome.time_of(0, :succeeded(Attempt.root())) == 604 + 2 * 4294967295
 }
 
 test "a deep tree with an edit at each level runs in little memory" {
