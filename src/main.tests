@@ -79,6 +79,56 @@ test "each reason to abort is told" with scenarios {
   })
 }
 
+// The change's own vault isn't the first, a failure is nested, and an edit keeps its design.
+const troubled = """
+  vault gears
+    part pinion r3 spur
+  vault shafts
+  vault office
+  change gearbox on office
+    try mesh on gears
+      try whirl on shafts
+        reject it whirls
+    or balance on shafts
+      work 900
+    or keep on gears
+      edit pinion spur
+  isolate shafts at 20 for 400
+
+  """
+
+const troubles = """
+  Failed attempts:
+    gearbox/mesh/whirl  rejected: it whirls
+    gearbox/mesh        a child failed, and had no alternative left
+    gearbox/balance     no answer from shafts
+
+  Orphans stopped:
+    gearbox/balance  on shafts at 447 ms
+
+  """
+
+test "every failure and orphan is reported, and the right vault is named" with scenarios {
+  (crash, verdict) = each(
+    ("", "committed"),
+    ("crash gears at 300 for 1", "aborted: gears lost tentative work in a crash, and voted no"),
+    ("crash office at 300 for 26", "aborted: office crashed before it had decided"),
+  )
+
+  (exit_code, edits, revision) = if crash == "" {
+    (u8(0), "\n  pinion  r4  spur  by gearbox/keep", "r3 -> r4")
+  } else {
+    (u8(1), " none", "r3")
+  }
+
+  stdout = "gearbox {verdict}\n\n{troubles}\nSurviving edits:{edits}\n\n"
+    + "Part revisions:\n  gears  pinion  {revision}  spur\n"
+  with_tool(() => {
+    expect run_command("--delay 1 --tries 1", input: troubled + crash)
+      == CommandResult { exit_code, stdout }
+  })
+}
+
 test "the options reach the nodes and the network" with scenarios {
   with_tool(() => {
     expect run_command("gearbox --tries 1").exit_code == 1
@@ -88,6 +138,17 @@ test "the options reach the nodes and the network" with scenarios {
     expect run_command("gearbox --seed 2").stdout != gearbox_report
     expect run_command("gearbox --duplicates 100").stdout != gearbox_report
   })
+}
+
+test "each option has just the value that it was given" with scenarios {
+  plan = parser.parse(gearbox.utf8() else panic("the example is text"))
+  conditions = Conditions { seed: 7, max_delay: 60, loss: 70, duplicates: 50 }
+  outcome = simulation.run(plan, conditions, Patience { timeout: 90, tries: 9 })
+  stdout = report.summary(plan, outcome)
+  expect stdout.contains("#9")
+
+  options = "--seed 7 --delay 60 --loss 70 --duplicates 50 --timeout 90 --tries 9"
+  with_tool(() => { expect run_command("gearbox {options}").stdout == stdout })
 }
 
 test "bad input is refused" with scenarios {

@@ -35,6 +35,9 @@ expect_exit 1 "$PROGRAM" < plan
 expect_text out 'gears lost tentative work in a crash, and voted no'
 expect_text out 'r3  spur'
 
+expect_exit 3 sh -c '"$PROGRAM" plan > /dev/full'
+expect_text err 'the output is incomplete'
+
 expect_exit 2 "$PROGRAM" missing
 expect_text err 'no such file or folder'
 
