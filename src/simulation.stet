@@ -169,8 +169,21 @@ fn Machine.undergo(edit self, happening: Happening, edit out: Outbox) {
   claim identical(@node.worker.plan, old @node.worker.plan) and @node.id() == (old @node).id()
 
   // No packet reaches a machine that's down, and no timer from before a crash rings.
-  claim if happening is :arrival(_) and old @crashes_in_progress > 0 { identical(out, old out) }
-  claim if happening is :alarm(_, boot) and boot < old @boot { identical(out, old out) }
+  claim if happening is :arrival(_) and old @crashes_in_progress > 0 {
+    identical(self, old self) and identical(out, old out)
+  }
+
+  claim if happening is :alarm(_, boot) and boot < old @boot {
+    identical(self, old self) and identical(out, old out)
+  }
+
+  // It's down until it has had as many restarts as crashes.
+  claim @crashes_in_progress - old @crashes_in_progress == match happening {
+    :crash => 1
+    :restart => -1
+    else => 0
+  }
+
   claim if happening is :crash { @boot > old @boot } else { @boot == old @boot }
   claim if happening is :crash and old @crashes_in_progress == 0 {
     @node.worker.has_forgotten_its_work()

@@ -176,6 +176,14 @@ pub fn Worker.answer(edit self, request: Request, edit out: Outbox) -> Reply {
 
   claim @agrees_with(out.history) and identical(out.history, old out.history)
 
+  // The vote that goes out is the vault's own. A first yes is for just the edits that it holds, and
+  // every yes has edits on disk behind it.
+  claim if request is :prepare(needed) and old @vault.stage is :swept {
+    (result == :yes) == (old @vault.tentative == needed)
+  }
+
+  claim if result == :yes { @vault.stage is :prepared(_) | :committed(_) }
+
   @record_orphans(Attempt.root(), edit out)
   @running.clear()
 
