@@ -91,7 +91,6 @@ proof fn spreads_with_a_cancel(history: History, parent: Attempt, child: Attempt
 
   claim has_spread(history.after_canceling(parent, child))
 
-  unfold has_spread(history)
   next = history.after_canceling(parent, child)
   prove every a: Attempt {
     if is_live(next, a) { not a.is_within(child) and is_live(history, a) }
