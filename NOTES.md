@@ -10,6 +10,11 @@ SPEC.md is a short brief. These are the readings that the program takes, for the
   from it. Nobody can tell a vault that's down from one that's cut off and still running an orphan.
 - **Is the whole change retried after a no?** Taken as no. Subtransactions are retried, but an
   aborted change is reported and stays aborted.
+- **How large and how long are real changes?** Taken as thousands of subtransactions, and hours of
+  simulated time. Waits of weeks, or tens of thousands of failures, take minutes (README.md, Size).
+  Doing better takes a parent that asks less often as it waits, and packets that carry only news.
+- **Must `--timeout` be exact?** Taken as no, as described below. An exact one takes another timer
+  for each answer, and would change the times in traces.
 
 ## Rules that must always hold
 1. An edit becomes permanent only if its subtransaction and every ancestor succeeded.
@@ -31,10 +36,15 @@ SPEC.md is a short brief. These are the readings that the program takes, for the
   restarts. A vault that has voted yes waits for the decision, however long that takes.
 - An attempt that's still running after its parent timed out on it counts as an orphan too.
   "Orphans stopped" leaves out one that had already finished or crashed, whose edits go all the same.
-- "Failed attempts" includes the failures of orphans' own children.
+- "Failed attempts" gives each failure as the parent saw it, even if the parent is an orphan. So it
+  leaves out one whose parent crashed or was stopped before it heard.
 - `--timeout` is rounded up to a multiple of 5 ms. It limits a vault's silence, and not how long a
   child may work. A parent asks five times in each timeout, so it gives up as much as a fifth late.
-- A child that finished, but whose vault crashed before its success got through, is retried as lost.
+- If a child's vault crashes after the child has ended, but before its parent has heard, the child
+  is retried as lost. But a result that was already on its way still counts if it arrives first, and
+  if the crash erased that success's edits, the vault votes no.
+- Within one millisecond, the change begins first, then come crashes and restarts in the plan's
+  order, and then packets and timers. So a change whose own vault crashes at 0 begins, and aborts.
 - Every outage ends and `--loss` is at most 99, so every run ends. Times and starting revisions go
   from 0 to 4294967295.
 - A vault's packets to itself are never delayed, lost or repeated.

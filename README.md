@@ -11,7 +11,8 @@ any vault may crash. The command prints the surviving edits and the resulting pa
     tmp/main examples/gearbox.plan --loss 30 --duplicates 20 --seed 7
 
 `--help` lists the options. The same plan and options always give the same run. The exit code is 0
-for a commit, 1 for an abort, 2 for bad input and 3 if output was lost.
+for a commit, 1 for an abort, 2 for bad input and 3 if output was lost. A closed pipe, as with
+`| head`, ends it quietly with 141.
 
 ## A plan
 
@@ -83,8 +84,9 @@ whenever packets, timers and crashes come. These proofs follow a history of ever
   "Succeeded" is what its own vault logged. That it took the plan's steps first is only tested.
 - Work that isn't an orphan never edits a vault that still holds an edit of a failed branch,
   wherever that branch failed (`Worker.revise`, src/news.stet). What an orphan sees is only tested.
-- A vault cancels only a branch that has really failed, and leaves its other edits as they were
-  (`Worker.cancel`). A crash still loses them, as NOTES.md says.
+- A vault cancels only a branch that has failed or that its parent gave up on, and leaves its other
+  edits as they were (`Worker.cancel`). A crash still loses them, as NOTES.md says. That the parent
+  had cause to give up is only tested.
 
 Proved of one vault or machine:
 - When a vault cancels a branch, each part shows the revision that it had before the branch's edits,
@@ -92,11 +94,12 @@ Proved of one vault or machine:
 - A vault neither runs work nor holds a tentative edit for a branch that it knows has failed, and
   runs nothing once it's swept.
 - A vault votes yes only if it holds exactly the edits that it's asked about, and a crash erases the
-  edits that it hasn't voted on. So one that lacks a needed edit votes no.
+  edits that it hasn't voted on. So one that lacks a needed edit votes no. That the right list
+  reaches it, and that its vote reaches the coordinator unchanged, is only tested.
 - A vault's permanent revisions change only when it commits, and then to the edits it voted for.
 - A crash erases what was running and what had finished, but not which attempts were started. No
   packet reaches a machine that's down, and no timer that's marked as older than its last crash
-  rings. That timers are marked rightly is only tested.
+  rings. That timers are marked rightly, and that crashes come when the plan says, is only tested.
 
 Proved of the real vault and coordinator rules, with any number of vaults, under any crashes and any
 lost, late or repeated messages (src/agreement.stet). Here the code that routes the messages is only
@@ -111,14 +114,29 @@ one-machine model (src/model.tests), and its packets and timers are watched (src
 - A change that should commit does, with all of its edits, after the right retries and alternatives.
 - Every edit builds on just the revisions that the model has, less any that a crash erased. When a
   vault votes, it holds no orphan's edit.
-- Every "lost" follows a crash, and a vault never reports a success that a crash erased. Every "no
-  answer" follows a whole timeout of unanswered questions, which an outage or the network explains.
-- A vault does nothing while it's down, and its timers from before a crash never ring.
+- A vault reports just what became of an attempt, which is "lost" exactly when a crash erased it.
+  Every "no answer" follows a whole timeout of unanswered questions, which an outage or the network
+  explains.
+- A vault does nothing while it's down, and its timers from before a crash never ring. No packet
+  leaves or reaches one that's isolated, and work takes the time that the plan gives it.
 - Every vault learns the outcome, and a change aborts only for the reason that's printed.
 
 The plan reader, the network and the report are tested by examples.
 
 ## Size
-100,000 subtransactions in a row take about a second, as do 3,000 failed branches. Time grows with
-the square of the failed branches and of the parts edited in one vault, and with the cube of the
-depth: a tree that's 1,000 deep takes 15 seconds. Waiting costs about a second per simulated day.
+100,000 subtransactions in a row take about a second, as do 3,000 failed branches, or a tree that's
+1,000 deep, which needs 90 MB. Some shapes grow faster than the plan does:
+
+| Time grows with | For example |
+|-|-|
+| the square of the failed branches, retries included | 10,000 take 10 s |
+| the square of the parts edited in one vault | 100,000 take 30 s |
+| the square of the vaults | 50,000 take 30 s |
+| isolations times packets | 50,000 isolations, with as many subtransactions, take 5 s |
+| the cube of the depth, and memory with its square | 2,000 levels take 10 s and 360 MB |
+| the fourth power of the depth, if every level fails | 500 levels take 4 s |
+
+Every question that a waiting parent asks is simulated. One parent's wait costs about a second per
+simulated day at the default `--timeout`, and ten times that at a tenth of it. Each waiting parent
+and each failed branch adds to that: an hour's wait takes 4 s below 50 parents, or after 1,000
+failures.
