@@ -26,8 +26,9 @@ pub type Vault {
   pub readonly id: Size,
   pub readonly permanent: Map<Text, Revision>,
   pub readonly stage: Stage = :open,
+  pub readonly saved: Set<Edit> = Set(),  // The tentative edits that outlast a crash.
 
-  // These are in memory, so a crash loses them.
+  // These are in memory. `crash` says what's left of them.
   pub readonly tentative: List<Edit> = [],
   pub readonly canceled: Set<Attempt> = Set(),  // The branches that are known to have failed.
 }
@@ -35,6 +36,9 @@ pub type Vault {
   claim every made in @tentative {
     every branch in @canceled { not made.author.is_within(branch) }
   }
+
+  // Whatever undoes an edit takes it off the disk too.
+  claim every made in @saved { @tentative.has(made) }
 
 pub fn Vault.new(id: Size, take parts: Map<Text, Revision>) -> Vault {
   Vault { id, permanent: parts }
@@ -69,22 +73,52 @@ pub fn Vault.revise(edit self, author: Attempt, part: Str, design: Str) -> Edit 
   made
 }
 
-// Undoes the edits of a failed branch and its descendants, and returns them.
+// Puts these edits on disk, and no others. If any of them is gone, it saves none and returns false.
+pub fn Vault.save(edit self, edits: [Edit]) -> Bool {
+  claim result == every made in edits { @tentative.has(made) }
+  claim every made: Edit {
+    @saved.has(made) == ((old @saved).has(made) or (result and edits.has(made)))
+  }
+
+  claim identical(self, Vault { ..old self, saved: @saved })
+
+  if not holds_all(@tentative, edits) { return false }
+  @saved.extend(edits)
+  true
+}
+
+// A save is for recent edits, so looking from the end keeps a long run of saves quick.
+fn holds_all(held: [Edit], wanted: [Edit]) -> Bool {
+  claim result == every made in wanted { held.has(made) }
+
+  var missing = Set.of(wanted)
+  for made in reverse held {
+    if missing.is_empty() { break }
+    missing.swap_remove(made)
+  }
+
+  missing.is_empty()
+}
+
+// Undoes the edits of a failed branch and its descendants, saved or not, and returns them.
 pub fn Vault.cancel(edit self, branch: Attempt) -> List<Edit> {
   claim @tentative == (old @tentative).filter(made => not made.author.is_within(branch))
   claim @canceled.has(branch) and @stage == old @stage and identical(@permanent, old @permanent)
 
   undone = @tentative.filter(made => made.author.is_within(branch))
+  for made in undone { @saved.swap_remove(made) }
   @tentative.retain(made => not made.author.is_within(branch))
   @canceled.add(branch)
   undone
 }
 
 pub fn Vault.crash(edit self) {
-  claim @tentative.is_empty()
+  // It keeps every saved edit, in order, and no other.
+  claim @tentative == (old @tentative).filter(made => @saved.has(made))
+  claim identical(@saved, old @saved)
   claim @stage == old @stage and identical(@permanent, old @permanent)
 
-  @tentative.clear()
+  @tentative.retain(made => @saved.has(made))
   @canceled.clear()
 }
 
@@ -132,7 +166,7 @@ pub fn Vault.answer(edit self, request: Request) -> Reply {
     :prepare(needed) => {
       if @stage is :swept {
         @stage = if @tentative == needed { :prepared(needed) } else { :aborted }
-        @tentative.clear()
+        @drop_tentative()
       }
 
       if @stage is :aborted { :no } else { :yes }
@@ -147,10 +181,15 @@ pub fn Vault.answer(edit self, request: Request) -> Reply {
     }
     :abort => {
       @stage = :aborted
-      @tentative.clear()
+      @drop_tentative()
       :done
     }
   }
+}
+
+fn Vault.drop_tentative(edit self) {
+  @saved.clear()
+  @tentative.clear()
 }
 
 fn install(edit parts: Map<Text, Revision>, edits: [Edit]) {

@@ -89,3 +89,43 @@ test "late requests change nothing once the outcome is known" {
   expect vault == settled
   expect (vault.permanent == gears().permanent) == (outcome is :abort)
 }
+
+test "a crash keeps the saved edits and no others, and later work builds on them" {
+  var vault = gears()
+  parents = vault.revise(root(), "sun", "hardened")
+  saved = vault.revise(helical(), "sun", "helical")
+  expect vault.save([saved])
+  _ = vault.revise(helical(), "ring", "helical")
+
+  vault.crash()
+  expect vault.tentative == [saved] and vault.permanent == gears().permanent
+  later = vault.revise(spur(), "sun", "spur")
+  expect later.revision.number == 6
+  expect vault.vote([parents, saved, later]) == :no
+}
+
+test "edits that were saved out of order outlast a crash in order, and get a yes" {
+  var vault = gears()
+  needed = [vault.revise(root(), "sun", "hardened"), vault.revise(helical(), "sun", "helical")]
+  expect vault.save(needed[1..]) and vault.save(needed)
+  expect vault.answer(:sweep) == :swept
+  vault.crash()
+  expect vault.answer(:prepare(needed)) == :yes
+}
+
+test "a save that finds an edit erased saves nothing" {
+  var vault = gears()
+  lost = vault.revise(helical(), "sun", "helical")
+  vault.crash()
+  expect not vault.save([lost, vault.revise(spur(), "ring", "spur")])
+  expect vault.saved.is_empty()
+}
+
+test "a saved edit goes for good if its branch fails or the change aborts" {
+  var vault = gears()
+  expect vault.save([vault.revise(helical(), "sun", "helical")])
+  vault.crash()
+  if each(true, false) { _ = vault.cancel(helical()) } else { _ = vault.answer(:abort) }
+  vault.crash()
+  expect vault.saved.is_empty() and vault.visible("sun") == gears().visible("sun")
+}
