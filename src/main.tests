@@ -195,3 +195,150 @@ test "--trace prints a timeline before the report" with scenarios {
     )
   })
 }
+
+test "an edit that comes after the last save is lost, and its vault votes no" with scenarios {
+  input = """
+    vault housings
+      part case r7 cast iron
+    vault gears
+      part pinion r3 spur
+
+    change light on housings
+      try lighten on gears
+        edit pinion webbed
+        save
+        edit pinion webbed, hardened
+      edit case aluminium
+      work 300
+
+    crash gears at 100 for 50
+
+    """
+  stdout = """
+    light aborted: gears lost tentative work in a crash, and voted no
+
+    Failed attempts: none
+
+    Orphans stopped: none
+
+    Surviving edits: none
+
+    Part revisions:
+      housings  case    r7  cast iron
+      gears     pinion  r3  spur
+
+    """
+  with_tool(() => {
+    expect run_command("--delay 1", input: input) == CommandResult { exit_code: 1, stdout }
+  })
+}
+
+test "a failed branch's saved edit is undone, though its vault was down" with scenarios {
+  input = """
+    vault office
+      part assembly r12 gearbox
+    vault gears
+      part pinion r3 spur
+    vault housings
+      part case r7 cast iron
+
+    change quiet on office
+      try helical on gears
+        try collar on housings
+          edit case thrust collar
+        edit pinion helical
+        save
+        work 100
+        reject too much axial load
+      or herringbone on gears
+        edit pinion herringbone
+      work 100
+      try ribs on housings
+        edit case ribbed
+
+    crash housings at 50 for 100
+
+    """
+  stdout = """
+    quiet committed
+
+    Failed attempts:
+      quiet/helical  rejected: too much axial load
+
+    Orphans stopped: none
+
+    Surviving edits:
+      pinion  r4  herringbone  by quiet/herringbone
+      case    r8  ribbed       by quiet/ribs
+
+    Part revisions:
+      office    assembly  r12       gearbox
+      gears     pinion    r3 -> r4  herringbone
+      housings  case      r7 -> r8  ribbed
+
+    """
+  with_tool(() => {
+    expect run_command("--delay 1", input: input) == CommandResult { stdout }
+  })
+}
+
+test "a first save that finds an edit erased fails as lost, and is retried" with scenarios {
+  input = """
+    vault office
+      part assembly r12 gearbox
+    vault gears
+      part pinion r3 spur
+    vault housings
+      part case r7 cast iron
+
+    change stiff on office
+      try widen on gears
+        edit pinion wide
+        try seats on housings
+          edit case wide seats
+        work 200
+        save
+
+    crash housings at 100 for 20
+
+    """
+  stdout = """
+    stiff committed
+
+    Failed attempts:
+      stiff/widen  lost when housings crashed
+
+    Orphans stopped: none
+
+    Surviving edits:
+      pinion  r4  wide        by stiff/widen#2
+      case    r8  wide seats  by stiff/widen#2/seats
+
+    Part revisions:
+      office    assembly  r12       gearbox
+      gears     pinion    r3 -> r4  wide
+      housings  case      r7 -> r8  wide seats
+
+    """
+  with_tool(() => {
+    expect run_command("--delay 1", input: input) == CommandResult { stdout }
+  })
+}
+
+test "nothing may follow `save`" with scenarios {
+  input = """
+    vault housings
+      part case r7 cast iron
+    vault gears
+      part pinion r3 spur
+
+    change light on housings
+      edit case aluminium
+      save
+      save case
+
+    """
+  with_tool(() => {
+    expect run_command("", input: input) == refusal("line 9: expected nothing after `save`")
+  })
+}

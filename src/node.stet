@@ -68,6 +68,11 @@ pub fn Node.receive(edit self, packet: Packet, edit out: Outbox) {
     :run(attempt) => @worker.run(attempt, edit out)
     :status(attempt, status) if attempt == Attempt.root() => @end_work(status, edit out)
     :status(child, status) => @worker.hear(child, status, edit out)
+    :save(id, edits) => {
+      receipt = @worker.store(id.attempt, edits)
+      @worker.send(packet.from, :receipt(id, receipt), edit out)
+    }
+    :receipt(id, receipt) => @worker.hear_receipt(id, packet.from, receipt, edit out)
     :request(request) => {
       reply = @worker.answer(request, edit out)
       @worker.send(packet.from, :reply(reply), edit out)
@@ -90,6 +95,7 @@ pub fn Node.wake(edit self, timer: Timer, edit out: Outbox) {
   match timer {
     :resume(attempt) => @worker.resume(attempt, edit out)
     :probe(child) => @worker.probe(child, edit out)
+    :ask_to_save(id) => @worker.ask_to_save(id, edit out)
     :remind => @remind(edit out)
   }
 }

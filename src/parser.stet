@@ -123,6 +123,8 @@ fn Parser.read_step(edit self, task: Size, words: [Str]) -> Owner? {
       :revise(part, words[2..].join(" "))
     }
     ["work", length] => :work(read_millis(length))
+    ["save"] => :save
+    ["save", ..] => fail Problem { message: "expected nothing after `save`" }
     ["reject", _, ..] => :reject(words[1..].join(" "))
     ["try", name, "on", vault] => {
       child = @add_task(name, vault)

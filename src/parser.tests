@@ -18,6 +18,7 @@ test "every kind of line is read" {
             reject it whirls
           or keep on shafts
           work 20
+          save
       crash shafts at 5 for 10
       isolate gears at 0 for 4294967295
       """
@@ -26,7 +27,7 @@ test "every kind of line is read" {
   expect plan.vaults.map(vault => vault.name) == ["gears", "shafts"]
   expect plan.vaults[0].parts["sun"] == Revision { number: 3, design: "spur, 24 teeth" }
   expect plan.tasks == [
-    Task { name: "gearbox", vault: 0, steps: [:call([1, 3]), :work(20)] },
+    Task { name: "gearbox", vault: 0, steps: [:call([1, 3]), :work(20), :save] },
     Task {
       name: "hollow",
       vault: 1,
@@ -63,6 +64,7 @@ test problem {
   "change c on gears\n  edit input x"       => "2: input is in shafts, so edit it under `try NAME on shafts`"
   "change c on gears\n  or d on gears"      => "2: `or` has to follow a `try` or another `or`"
   "change c on gears\n  work 4294967296"    => "2: expected milliseconds from 0 to 4294967295, but found 4294967296"
+  "change c on gears\n  save sun"           => "2: expected nothing after `save`"
   "change c on gears\n\twork 1"             => "2: indent with spaces only"
   "change c on gears\n  work 1\n    work 1" => "3: this line's indent doesn't match the lines above it"
   "change c on gears\n  work 1\n work 1"    => "3: this line's indent doesn't match the lines above it"

@@ -18,6 +18,7 @@ pub data Task { name: Text, vault: Size, steps: List<Step> = [] }
 pub type Step =
   | revise(part: Text, design: Text)
   | work(Millis)
+  | save
   | reject(reason: Text)
   | call(alternatives: List<Size>)  // Runs these tasks in turn, until one succeeds.
 

@@ -16,19 +16,30 @@ pub data Packet {
 pub type Message =
   | run(Attempt)  // Starts the attempt. A repeat only asks how it's doing.
   | status(Attempt, Status)
+  | save(SaveId, List<Edit>)  // The edits that the receiver has yet to save, which may be none.
+  | receipt(SaveId, Receipt)
   | request(Request)
   | reply(Reply)
 
 pub type Status = running | succeeded(List<Edit>) | failed(Failure)
 
+// An attempt numbers its saves as they begin, so a late receipt can't count for a later save.
+pub data SaveId { attempt: Attempt, number: Int }
+
+pub type Receipt =
+  | saved
+  | erased   // A crash has erased one of the edits.
+  | refused  // The attempt is an orphan.
+
 pub type Failure =
   | rejected(reason: Text)
   | out_of_alternatives
-  | lost     // Its vault crashed.
-  | silent   // Its vault stopped answering, so it may still be running.
+  | lost  // Its vault crashed.
+  | erased(vault: Size)  // Its first save found that this vault had lost an edit.
+  | silent  // Its vault stopped answering, so it may still be running.
   | refused  // It was canceled, or its vault was closed to work, before it could report.
 
-pub type Timer = resume(Attempt) | probe(child: Attempt) | remind
+pub type Timer = resume(Attempt) | probe(child: Attempt) | ask_to_save(SaveId) | remind
 
 pub type Effect = send(Packet) | set_timer(delay: Millis, Timer) | note(Event)
 
@@ -36,6 +47,7 @@ pub type Effect = send(Packet) | set_timer(delay: Millis, Timer) | note(Event)
 pub type Event =
   | started(Attempt)
   | revised(Edit)
+  | saved(Attempt)  // Its save is complete.
   | succeeded(Attempt)
   | failed(Attempt, Failure)
   | adopted(child: Attempt)           // Its parent took over its edits.

@@ -37,6 +37,7 @@ fn describe(plan: Plan, event: Event) -> Text {
   match event {
     :started(attempt) => "starts {label(plan, attempt)}"
     :revised(made) => "makes {made.part} r{made.revision.number}: {made.revision.design}"
+    :saved(attempt) => "saves {label(plan, attempt)}"
     :succeeded(attempt) => "finishes {label(plan, attempt)}"
     :failed(attempt, failure) => "fails {label(plan, attempt)} ({explain(plan, attempt, failure)})"
     :adopted(child) => "takes over the edits of {label(plan, child)}"
@@ -109,6 +110,7 @@ fn explain(plan: Plan, attempt: Attempt, failure: Failure) -> Text {
     :rejected(reason) => "rejected: {reason}"
     :out_of_alternatives => "a child failed, and had no alternative left"
     :lost => "lost when {vault} crashed"
+    :erased(holder) => "lost when {plan.vaults[holder].name} crashed"
     :silent => "no answer from {vault}"
     :refused => "{vault} no longer takes work for it"
   }

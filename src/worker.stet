@@ -1,10 +1,12 @@
 // The rules by which a vault runs subtransactions, retries their children and stops orphans.
+part saving
+
 import ./attempts { Attempt, Edit }
 import ./history { History }
 import ./news { is_orphan, work_has_heard }
 import ./outbox { Outbox }
 import ./plan { Millis, Plan, calls_only_after, is_rising }
-import ./protocol { Failure, Message, Packet, Status }
+import ./protocol { Failure, Message, Packet, Receipt, SaveId, Status }
 import ./vault { Reply, Request, Vault, is_installed }
 
 // A parent asks after its child this many times, with no answer, before it gives up.
@@ -19,7 +21,16 @@ pub data Patience { timeout: Timeout = 200, tries: Tries = 3 }
 pub fn Patience.resend_interval(self) -> Millis { @timeout.ceil_div(probes_per_timeout) }
 
 // A running attempt. Its edits are its own and those that its children have handed up, in order.
-data Progress { next_step: Size = 0, edits: List<Edit> = [], call: Call? = none }
+data Progress {
+  next_step: Size = 0,
+  edits: List<Edit> = [],
+  call: Call? = none,
+  saving: Saving? = none,
+  saves_begun: Int = 0,
+  last_save: SavePoint? = none,
+}
+
+fn Progress.is_waiting(self) -> Bool { @call is not none or @saving is not none }
 
 // The child that an attempt is waiting for, and the alternatives that are left if it fails.
 data Call { child: Attempt, fallbacks: List<Size>, unanswered: Size = 0 }
@@ -201,10 +212,12 @@ pub fn Worker.answer(edit self, request: Request, edit out: Outbox) -> Reply {
   reply
 }
 
-// After a crash, a success mustn't be remembered, since its edits are gone. Its parent has to try
-// it again.
+// After a crash, a success mustn't be remembered, since its edits may be gone. Its parent has to
+// try it again.
 pub spec fn Worker.has_forgotten_its_work(self) -> Bool {
-  @running.is_empty() and @finished.is_empty() and @vault.tentative.is_empty()
+  @running.is_empty()
+    and @finished.is_empty()
+    and every made in @vault.tentative { @vault.saved.has(made) }
 }
 
 pub fn Worker.crash(edit self) {
@@ -246,13 +259,13 @@ pub fn Worker.run(edit self, attempt: Attempt, edit out: Outbox) {
 }
 
 // Takes an attempt's steps until it has to wait or it ends. It may have been stopped meanwhile,
-// and no timer can move it past a child that it's waiting for.
+// and no timer can move it past a child or a save that it's waiting for.
 pub fn Worker.resume(edit self, attempt: Attempt, edit out: Outbox) {
   proved require @agrees_with(out.history)
 
   claim @has_led(old out.history, out.history)
 
-  if not @running.has(attempt) or @running[attempt].call is not none { return }
+  if not @running.has(attempt) or @running[attempt].is_waiting() { return }
   plan = copy @plan
   spec first = @running[attempt].next_step
   for done, step in plan.task_of(attempt).steps[@running[attempt].next_step..] {
@@ -265,6 +278,7 @@ pub fn Worker.resume(edit self, attempt: Attempt, edit out: Outbox) {
     match step {
       :revise(part, design) => @revise(attempt, part, design, edit out)
       :work(length) => return out.set_timer(length, :resume(attempt))
+      :save => if not @begin_save(attempt, edit out) { return }
       :reject(reason) => return @abandon(attempt, :rejected(reason), edit out)
       :call(alternatives) => return @call_first(attempt, alternatives, edit out)
     }
@@ -388,7 +402,7 @@ fn Worker.give_up(edit self, parent: Attempt, failure: Failure, edit out: Outbox
   @cancel(call.child, edit out)
 
   last = call.child.last_try()
-  if failure is :lost | :silent and last.number < @patience.tries {
+  if failure is :lost | :erased(_) | :silent and last.number < @patience.tries {
     child = parent.child(last.task, last.number + 1)
     @call(parent, Call { child, fallbacks: call.fallbacks }, edit out)
   } else {

@@ -1,0 +1,86 @@
+// The rules by which a subtransaction saves its edits, on whichever vaults hold them.
+part of worker
+
+// A save that's under way, and what each vault that hasn't confirmed it is asked to save.
+data Saving { number: Int, unconfirmed: Map<Size, List<Edit>> }
+
+// An attempt's last complete save. It covers the first `edit_count` edits, which `vaults` hold.
+data SavePoint { edit_count: Size, vaults: List<Size> }
+
+// Each vault that holds any of the attempt's edits, with those that came after the last save.
+fn Progress.shares(self) -> Map<Size, List<Edit>> {
+  var shares = Map<Size, List<Edit>>()
+  if @last_save is some(point) {
+    for vault in point.vaults { shares[vault] = [] }
+  }
+
+  for made in @edits[(@last_save?.edit_count else 0)..] {
+    shares.get_or_insert(made.vault, []).push(made)
+  }
+
+  shares
+}
+
+// Returns true if the save needed no other vault, and so is complete.
+fn Worker.begin_save(edit self, attempt: Attempt, edit out: Outbox) -> Bool {
+  edit progress = @running[attempt]
+  var unconfirmed = progress.shares()
+  unconfirmed.swap_remove(@vault.id)
+  if unconfirmed.is_empty() {
+    @complete_save(attempt, edit out)
+    return true
+  }
+
+  progress.saves_begun += 1
+  id = SaveId { attempt, number: progress.saves_begun }
+  progress.saving = Saving { number: id.number, unconfirmed }
+  @ask_to_save(id, edit out)
+  false
+}
+
+// Asks the vaults that haven't confirmed a save, again and again for as long as it takes.
+pub fn Worker.ask_to_save(self, id: SaveId, edit out: Outbox) {
+  some(saving) = @running.get(id.attempt)?.saving else return
+  if saving.number != id.number { return }
+  for vault in saving.unconfirmed.keys().sorted() {
+    @send(vault, :save(id, saving.unconfirmed[vault]), edit out)
+  }
+
+  out.set_timer(@patience.resend_interval(), :ask_to_save(id))
+}
+
+// This vault's side of a save on another. An orphan's edits may be gone without any crash.
+pub fn Worker.store(edit self, attempt: Attempt, edits: [Edit]) -> Receipt {
+  if @vault.is_canceled(attempt) or @vault.stage is not :open { return :refused }
+  if @vault.save(edits) { :saved } else { :erased }
+}
+
+// A receipt counts only while its attempt is waiting for that very save.
+pub fn Worker.hear_receipt(edit self, id: SaveId, from: Size, receipt: Receipt, edit out: Outbox) {
+  edit progress = @running.get(id.attempt) else return
+  edit saving = progress.saving else return
+  if saving.number != id.number { return }
+  match receipt {
+    :saved => {
+      saving.unconfirmed.swap_remove(from)
+      if not saving.unconfirmed.is_empty() { return }
+      @complete_save(id.attempt, edit out)
+      @resume(id.attempt, edit out)
+    }
+    :erased => @abandon(id.attempt, :erased(from), edit out)
+    :refused => {}  // It waits until its own vault hears that it's an orphan.
+  }
+}
+
+// The attempt's own vault confirms last, and puts its share on disk along with the save point.
+fn Worker.complete_save(edit self, attempt: Attempt, edit out: Outbox) {
+  edit progress = @running[attempt]
+  shares = progress.shares()
+  if shares.get(@vault.id) is some(own) and not @vault.save(own) {
+    panic("no attempt runs on past a crash of its own vault")
+  }
+
+  progress.saving = none
+  progress.last_save = SavePoint { edit_count: progress.edits.size, vaults: shares.keys() }
+  out.note(:saved(attempt))
+}

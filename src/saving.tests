@@ -1,0 +1,127 @@
+import ./network { Conditions }
+import ./parser
+import ./report
+import ./simulation
+
+const vaults = """
+  vault office
+    part assembly r12 gearbox
+  vault gears
+    part pinion r3 spur
+  vault housings
+    part case r7 cast
+
+  """
+
+// What `--trace --delay 1` prints, with single spaces.
+fn printed(change: Str, tries: Tries = 3) -> List<Text> {
+  plan = parser.parse(vaults + change)
+  outcome = simulation.run(plan, Conditions { max_delay: 1 }, Patience { tries })
+  text = report.timeline(plan, outcome) + report.summary(plan, outcome)
+  text.lines().map(line => line.words().list().join(" "))
+}
+
+fn saves(lines: [Text]) -> List<Text> { lines.filter(line => line.contains(" saves ")) }
+
+test "a save waits for a vault that's away, far beyond the timeout, and asks no other" {
+  lines = printed("""
+    change c on office
+      try outer on gears
+        try inner on housings
+          edit case ribbed
+        work 10
+        save
+    isolate housings at 10 for 5000
+    """)
+  expect saves(lines) == ["5015 ms gears saves c/outer"]
+  expect lines.has("c committed") and lines.has("Failed attempts: none")
+
+  unneeded = printed("""
+    change c on office
+      try idle on housings
+      try teeth on gears
+        edit pinion helical
+      save
+    crash housings at 3 for 5000
+    """)
+  expect saves(unneeded) == ["6 ms office saves c"]
+}
+
+test "a save waits for a vault whose edits were saved before" {
+  lines = printed("""
+    change c on office
+      try teeth on gears
+        edit pinion helical
+      save
+      work 10
+      save
+    crash gears at 10 for 100
+    """)
+  expect saves(lines) == ["4 ms office saves c", "136 ms office saves c"]
+  expect lines.has("c committed")
+}
+
+test "a child's save leaves out its parent's edit in the same vault" {
+  lines = printed("""
+    change c on office
+      try first on gears
+        edit pinion helical
+      try second on gears
+        edit pinion hardened
+        save
+      work 100
+      try third on gears
+        edit pinion ground
+    crash gears at 50 for 10
+    """)
+  expect lines.has("105 ms gears makes pinion r6: ground")
+  expect lines.has("c aborted: gears lost tentative work in a crash, and voted no")
+}
+
+test "the change fails if its first save finds a loss, and names the first vault to report one" {
+  lines = printed("""
+    change c on office
+      try teeth on gears
+        edit pinion helical
+      try ribs on housings
+        edit case ribbed
+      work 100
+      save
+    crash gears at 50 for 500
+    crash housings at 50 for 10
+    """)
+  expect lines.has("106 ms office fails c (lost when housings crashed)")
+  expect lines.has("c aborted: the change failed") and lines.has("c lost when housings crashed")
+}
+
+test "a child that saved is retried as lost if its vault crashes before its parent has heard" {
+  lines = printed("""
+    change c on office
+      try teeth on gears
+        edit pinion helical
+        save
+        work 10
+    isolate gears at 10 for 5
+    crash gears at 15 for 5
+    """)
+  expect lines.has("c/teeth lost when gears crashed")
+  expect lines.has("pinion r4 helical by c/teeth#2") and lines.has("c committed")
+}
+
+test "a late receipt doesn't count for a later save, and no timer moves an attempt past one" {
+  plan = parser.parse(vaults + "change c on office\n try teeth on gears\n save\n save")
+  var office = Worker.new(Frozen.of(plan), 0, Patience {}), out = Outbox.new(0)
+  (root, teeth) = (Attempt.root(), Attempt.root().child(1, 1))
+  revision = plan.vaults[1].parts["pinion"]
+  made = Edit { author: teeth, vault: 1, part: "pinion", revision }
+  office.run(root, edit out)
+  office.hear(teeth, :succeeded([made]), edit out)
+  first = SaveId { attempt: root, number: 1 }
+  office.hear_receipt(first, 1, :saved, edit out)
+  expect out.drain().count(effect => effect == :note(:saved(root))) == 1
+
+  office.hear_receipt(first, 1, each(Receipt.saved, Receipt.erased), edit out)
+  office.ask_to_save(first, edit out)
+  office.resume(root, edit out)
+  expect out.effects.is_empty()
+}
