@@ -1,6 +1,6 @@
 // The names of subtransactions, and the edits that they make.
 
-// One try at a task of the plan. Tries are numbered from 1.
+// One try at a task of the plan. Each parent numbers its tries at a task from 1.
 pub data Try { task: Size, number: Int }
 
 // One run of a subtransaction, named by the tries that lead to it from the top of the change. Any

@@ -342,3 +342,51 @@ test "nothing may follow `save`" with scenarios {
     expect run_command("", input: input) == refusal("line 9: expected nothing after `save`")
   })
 }
+
+test "a later save that finds an edit erased goes back, and alternatives begin again"
+    with scenarios {
+  input = """
+    vault housings
+      part case r7 cast iron
+    vault gears
+      part pinion r3 spur
+
+    change light on housings
+      edit case aluminium
+      save
+      edit case aluminium, ribbed
+      try nylon on gears
+        edit pinion nylon
+        reject too weak
+      or lighten on gears
+        edit pinion webbed
+      work 300
+      save
+
+    crash gears at 100 for 50
+
+    """
+  stdout = """
+    light committed
+
+    Failed attempts:
+      light/nylon    rejected: too weak
+      light/lighten  undone when its parent went back to a save
+      light/nylon#2  rejected: too weak
+
+    Orphans stopped: none
+
+    Surviving edits:
+      case    r8  aluminium          by light
+      case    r9  aluminium, ribbed  by light
+      pinion  r4  webbed             by light/lighten#2
+
+    Part revisions:
+      housings  case    r7 -> r9  aluminium, ribbed
+      gears     pinion  r3 -> r4  webbed
+
+    """
+  with_tool(() => {
+    expect run_command("--delay 1 --tries 1", input: input) == CommandResult { stdout }
+  })
+}

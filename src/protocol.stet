@@ -38,6 +38,7 @@ pub type Failure =
   | erased(vault: Size)  // Its first save found that this vault had lost an edit.
   | silent  // Its vault stopped answering, so it may still be running.
   | refused  // It was canceled, or its vault was closed to work, before it could report.
+  | undone  // Its parent went back to a save from before the call.
 
 pub type Timer = resume(Attempt) | probe(child: Attempt) | ask_to_save(SaveId) | remind
 
@@ -48,6 +49,7 @@ pub type Event =
   | started(Attempt)
   | revised(Edit)
   | saved(Attempt)  // Its save is complete.
+  | went_back(Attempt)
   | succeeded(Attempt)
   | failed(Attempt, Failure)
   | adopted(child: Attempt)           // Its parent took over its edits.

@@ -38,6 +38,7 @@ fn describe(plan: Plan, event: Event) -> Text {
     :started(attempt) => "starts {label(plan, attempt)}"
     :revised(made) => "makes {made.part} r{made.revision.number}: {made.revision.design}"
     :saved(attempt) => "saves {label(plan, attempt)}"
+    :went_back(attempt) => "takes {label(plan, attempt)} back to its last save"
     :succeeded(attempt) => "finishes {label(plan, attempt)}"
     :failed(attempt, failure) => "fails {label(plan, attempt)} ({explain(plan, attempt, failure)})"
     :adopted(child) => "takes over the edits of {label(plan, child)}"
@@ -113,6 +114,7 @@ fn explain(plan: Plan, attempt: Attempt, failure: Failure) -> Text {
     :erased(holder) => "lost when {plan.vaults[holder].name} crashed"
     :silent => "no answer from {vault}"
     :refused => "{vault} no longer takes work for it"
+    :undone => "undone when its parent went back to a save"
   }
 }
 

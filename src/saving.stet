@@ -1,11 +1,17 @@
-// The rules by which a subtransaction saves its edits, on whichever vaults hold them.
+// The rules by which a subtransaction saves its edits, on whichever vaults hold them, and goes back
+// to its last save.
 part of worker
 
 // A save that's under way, and what each vault that hasn't confirmed it is asked to save.
 data Saving { number: Int, unconfirmed: Map<Size, List<Edit>> }
 
 // An attempt's last complete save. It covers the first `edit_count` edits, which `vaults` hold.
-data SavePoint { edit_count: Size, vaults: List<Size> }
+data SavePoint {
+  next_step: Size,
+  edit_count: Size,
+  vaults: List<Size>,
+  adopted_since: List<Attempt> = [],
+}
 
 // Each vault that holds any of the attempt's edits, with those that came after the last save.
 fn Progress.shares(self) -> Map<Size, List<Edit>> {
@@ -67,7 +73,11 @@ pub fn Worker.hear_receipt(edit self, id: SaveId, from: Size, receipt: Receipt, 
       @complete_save(id.attempt, edit out)
       @resume(id.attempt, edit out)
     }
-    :erased => @abandon(id.attempt, :erased(from), edit out)
+    :erased if progress.last_save is none => @abandon(id.attempt, :erased(from), edit out)
+    :erased => {
+      @go_back(id.attempt, edit out)
+      @resume(id.attempt, edit out)
+    }
     :refused => {}  // It waits until its own vault hears that it's an orphan.
   }
 }
@@ -81,6 +91,32 @@ fn Worker.complete_save(edit self, attempt: Attempt, edit out: Outbox) {
   }
 
   progress.saving = none
-  progress.last_save = SavePoint { edit_count: progress.edits.size, vaults: shares.keys() }
+  progress.last_save = SavePoint {
+    next_step: progress.next_step,
+    edit_count: progress.edits.size,
+    vaults: shares.keys(),
+  }
+
   out.note(:saved(attempt))
+}
+
+// Undoes all that the attempt has done since its last save. The other vaults hear of the canceled
+// children as they do of any failed branch.
+fn Worker.go_back(edit self, attempt: Attempt, edit out: Outbox) {
+  children = @running[attempt].rewind()
+  out.note(:went_back(attempt))
+  for made in @vault.retract(attempt).reversed() { out.note(:undone(made)) }
+  for child in children {
+    out.note(:gave_up(child, :undone))
+    @cancel(child, edit out)
+  }
+}
+
+// Returns the children that were called since the save and haven't failed, in the order called.
+fn Progress.rewind(edit self) -> List<Attempt> {
+  edit point = @last_save else panic("the attempt has saved")
+  @next_step = point.next_step
+  @edits.truncate(point.edit_count)
+  @saving = none
+  replace(edit point.adopted_since, [])
 }

@@ -125,3 +125,54 @@ test "a late receipt doesn't count for a later save, and no timer moves an attem
   office.resume(root, edit out)
   expect out.effects.is_empty()
 }
+
+test "going back undoes a child's saved edits, and what an unfinished save had put on disk" {
+  lines = printed("""
+    change c on office
+      save
+      try ribs on housings
+        edit case ribbed
+        save
+      try seats on housings
+        edit case seated
+      try teeth on gears
+        edit pinion helical
+      edit assembly quiet
+      work 100
+      save
+    crash gears at 50 for 100
+    crash housings at 120 for 10
+    """)
+  expect lines.filter(line => line.contains(" undoes ") or line.contains(" takes c back")) == [
+    "188 ms office takes c back to its last save",
+    "188 ms office undoes assembly r13",
+    "189 ms housings undoes case r8",
+    "189 ms housings undoes case r9",
+  ]
+  expect lines.has("case r9 seated by c/seats#2") and lines.has("assembly r13 quiet by c")
+  expect lines.has("c committed")
+}
+
+test "a child that's called again continues its numbering, with its full tries" {
+  lines = printed(
+    """
+      change c on office
+        save
+        try teeth on gears
+          edit pinion helical
+          work 100
+        work 100
+        save
+      crash gears at 10 for 10
+      crash gears at 200 for 10
+      crash gears at 260 for 10
+      """,
+    tries: 2,
+  )
+  expect lines.filter(line => line.starts_with("c/teeth")) == [
+    "c/teeth lost when gears crashed",
+    "c/teeth#2 undone when its parent went back to a save",
+    "c/teeth#3 lost when gears crashed",
+  ]
+  expect lines.has("pinion r4 helical by c/teeth#4")
+}

@@ -112,6 +112,16 @@ pub fn Vault.cancel(edit self, branch: Attempt) -> List<Edit> {
   undone
 }
 
+// Undoes the edits that this attempt itself has made since its last save, and returns them.
+pub fn Vault.retract(edit self, author: Attempt) -> List<Edit> {
+  claim @tentative == (old @tentative).filter(made => made.author != author or @saved.has(made))
+  claim identical(self, Vault { ..old self, tentative: @tentative })
+
+  undone = @tentative.filter(made => made.author == author and not @saved.has(made))
+  @tentative.retain(made => made.author != author or @saved.has(made))
+  undone
+}
+
 pub fn Vault.crash(edit self) {
   // It keeps every saved edit, in order, and no other.
   claim @tentative == (old @tentative).filter(made => @saved.has(made))

@@ -129,3 +129,14 @@ test "a saved edit goes for good if its branch fails or the change aborts" {
   vault.crash()
   expect vault.saved.is_empty() and vault.visible("sun") == gears().visible("sun")
 }
+
+test "retracting undoes an attempt's own unsaved edits, and nobody else's" {
+  var vault = gears()
+  parents = vault.revise(root(), "sun", "hardened")
+  saved = vault.revise(helical(), "sun", "helical")
+  expect vault.save([saved])
+  later = vault.revise(helical(), "sun", "ground")
+
+  expect vault.retract(helical()) == [later]
+  expect vault.tentative == [parents, saved]
+}

@@ -26,14 +26,17 @@ data Progress {
   edits: List<Edit> = [],
   call: Call? = none,
   saving: Saving? = none,
-  saves_begun: Int = 0,
   last_save: SavePoint? = none,
+
+  // Going back leaves these as they are, so that no name is used twice.
+  saves_begun: Int = 0,
+  call_counts: Map<Size, Int> = Map(),  // How often it has called each task.
 }
 
 fn Progress.is_waiting(self) -> Bool { @call is not none or @saving is not none }
 
 // The child that an attempt is waiting for, and the alternatives that are left if it fails.
-data Call { child: Attempt, fallbacks: List<Size>, unanswered: Size = 0 }
+data Call { child: Attempt, tries: Int, fallbacks: List<Size>, unanswered: Size = 0 }
 
 pub type Worker {
   pub readonly plan: Frozen<Plan>,
@@ -332,6 +335,7 @@ pub fn Worker.hear(edit self, child: Attempt, status: Status, edit out: Outbox) 
       out.note(:adopted(child))
       @running[parent].call = none
       @running[parent].edits.extend(edits)
+      if edit @running[parent].last_save is some(point) { point.adopted_since.push(child) }
       @resume(parent, edit out)
     }
     :failed(failure) => @give_up(parent, failure, edit out)
@@ -376,18 +380,28 @@ fn Worker.call_first(edit self, parent: Attempt, alternatives: [Size], edit out:
   claim @has_led(old out.history, out.history)
 
   task = alternatives.first() else return @abandon(parent, :out_of_alternatives, edit out)
-  @call(parent, Call { child: parent.child(task, 1), fallbacks: alternatives[1..] }, edit out)
+  @call(parent, task, 1, alternatives[1..], edit out)
 }
 
-fn Worker.call(edit self, parent: Attempt, call: Call, edit out: Outbox) {
-  proved require @agrees_with(out.history), out.history.allows_call(parent, call.child)
-  proved require @may_call(parent, [call.child.last_try().task] + call.fallbacks)
+// `tries` includes this one. It's less than the child's number if the parent has gone back.
+fn Worker.call(
+  edit self,
+  parent: Attempt,
+  task: Size,
+  tries: Int,
+  fallbacks: [Size],
+  edit out: Outbox,
+) {
+  proved require @agrees_with(out.history), @may_call(parent, [task] + fallbacks)
 
   claim @has_led(old out.history, out.history)
 
-  out.note_call(parent, call.child, @plan.task_of(call.child).vault)
-  @running[parent].call = call
-  @probe(call.child, edit out)
+  number = (@running[parent].call_counts.get(task) else 0) + 1
+  child = parent.child(task, number)
+  out.note_call(parent, child, @plan.task_of(child).vault)
+  @running[parent].call_counts[task] = number
+  @running[parent].call = Call { child, tries, fallbacks }
+  @probe(child, edit out)
 }
 
 // Cancels the parent's child. A fault is worth another try, but a design that failed would only
@@ -401,10 +415,8 @@ fn Worker.give_up(edit self, parent: Attempt, failure: Failure, edit out: Outbox
   out.note(:gave_up(call.child, failure))
   @cancel(call.child, edit out)
 
-  last = call.child.last_try()
-  if failure is :lost | :erased(_) | :silent and last.number < @patience.tries {
-    child = parent.child(last.task, last.number + 1)
-    @call(parent, Call { child, fallbacks: call.fallbacks }, edit out)
+  if failure is :lost | :erased(_) | :silent and call.tries < @patience.tries {
+    @call(parent, call.child.last_try().task, call.tries + 1, call.fallbacks, edit out)
   } else {
     @call_first(parent, call.fallbacks, edit out)
   }
