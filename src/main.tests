@@ -390,3 +390,142 @@ test "a later save that finds an edit erased goes back, and alternatives begin a
     expect run_command("--delay 1 --tries 1", input: input) == CommandResult { stdout }
   })
 }
+
+test "a child goes back to its save after a crash, and its saved edits outlast another"
+    with scenarios {
+  input = """
+    vault housings
+      part case r7 cast iron
+    vault gears
+      part pinion r3 spur
+
+    change light on housings
+      try lighten on gears
+        edit pinion webbed
+        save
+        edit pinion webbed, hardened
+        work 100
+        save
+      edit case aluminium
+      work 300
+
+    crash gears at 50 for 20
+    crash gears at 300 for 50
+
+    """
+  stdout = """
+    light committed
+
+    Failed attempts: none
+
+    Orphans stopped: none
+
+    Surviving edits:
+      pinion  r4  webbed            by light/lighten
+      pinion  r5  webbed, hardened  by light/lighten
+      case    r8  aluminium         by light
+
+    Part revisions:
+      housings  case    r7 -> r8  aluminium
+      gears     pinion  r3 -> r5  webbed, hardened
+
+    """
+  with_tool(() => {
+    expect run_command("--delay 1", input: input) == CommandResult { stdout }
+  })
+}
+
+test "the change goes back, and the children that it called since are undone" with scenarios {
+  input = """
+    vault office
+      part assembly r12 gearbox
+    vault gears
+      part pinion r3 spur
+    vault housings
+      part case r7 cast iron
+
+    change quiet on office
+      try teeth on gears
+        edit pinion herringbone
+      save
+      edit assembly quiet gearbox
+      try ribs on housings
+        edit case ribbed
+        save
+      try seats on housings
+        edit case ribbed, wide seats
+        work 400
+
+    crash gears at 100 for 20
+    crash office at 200 for 50
+
+    """
+  stdout = """
+    quiet committed
+
+    Failed attempts:
+      quiet/ribs   undone when its parent went back to a save
+      quiet/seats  undone when its parent went back to a save
+
+    Orphans stopped:
+      quiet/seats  on housings at 251 ms
+
+    Surviving edits:
+      pinion    r4   herringbone         by quiet/teeth
+      assembly  r13  quiet gearbox       by quiet
+      case      r8   ribbed              by quiet/ribs#2
+      case      r9   ribbed, wide seats  by quiet/seats#2
+
+    Part revisions:
+      office    assembly  r12 -> r13  quiet gearbox
+      gears     pinion    r3 -> r4    herringbone
+      housings  case      r7 -> r9    ribbed, wide seats
+
+    """
+  with_tool(() => {
+    expect run_command("--delay 1", input: input) == CommandResult { stdout }
+  })
+}
+
+test "a child that goes back after its parent gave up is an orphan" with scenarios {
+  input = """
+    vault office
+      part assembly r12 gearbox
+    vault gears
+      part pinion r3 spur
+    vault housings
+      part case r7 cast iron
+
+    change quiet on office
+      try helical on gears
+        edit pinion helical
+        save
+        work 4000
+      or ribs on housings
+        edit case ribbed
+
+    crash gears at 100 for 500
+
+    """
+  stdout = """
+    quiet committed
+
+    Failed attempts:
+      quiet/helical  no answer from gears
+
+    Orphans stopped:
+      quiet/helical  on gears at 603 ms
+
+    Surviving edits:
+      case  r8  ribbed  by quiet/ribs
+
+    Part revisions:
+      office    assembly  r12       gearbox
+      gears     pinion    r3        spur
+      housings  case      r7 -> r8  ribbed
+
+    """
+  with_tool(() => {
+    expect run_command("--delay 1 --tries 1", input: input) == CommandResult { stdout }
+  })
+}

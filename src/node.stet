@@ -116,6 +116,10 @@ pub fn Node.restart(edit self, edit out: Outbox) {
   claim @has_led(old out.history, out.history)
 
   out.note(:restarted)
+  change_goes_on = @worker.is_running(Attempt.root())
+  @worker.restart(edit out)
+  if change_goes_on { return }
+
   edit coordinator = @coordinator else return
   had_decided = coordinator.phase is :decided(_)
   coordinator.restart()

@@ -100,6 +100,16 @@ fn Worker.complete_save(edit self, attempt: Attempt, edit out: Outbox) {
   out.note(:saved(attempt))
 }
 
+// Takes each interrupted attempt back to its last save. An ancestor goes first, since it cancels
+// the descendants that it was waiting for.
+pub fn Worker.restart(edit self, edit out: Outbox) {
+  for attempt in @running.keys().sorted_by(attempt => attempt.path.size) {
+    if not @running.has(attempt) { continue }
+    @go_back(attempt, edit out)
+    @resume(attempt, edit out)
+  }
+}
+
 // Undoes all that the attempt has done since its last save. The other vaults hear of the canceled
 // children as they do of any failed branch.
 fn Worker.go_back(edit self, attempt: Attempt, edit out: Outbox) {
@@ -118,5 +128,8 @@ fn Progress.rewind(edit self) -> List<Attempt> {
   @next_step = point.next_step
   @edits.truncate(point.edit_count)
   @saving = none
-  replace(edit point.adopted_since, [])
+  @is_interrupted = false
+  var children = replace(edit point.adopted_since, [])
+  if @call.take() is some(call) { children.push(call.child) }
+  children
 }

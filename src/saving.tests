@@ -176,3 +176,85 @@ test "a child that's called again continues its numbering, with its full tries" 
   ]
   expect lines.has("pinion r4 helical by c/teeth#4")
 }
+
+test "a parent goes back before its child on the same vault, which never runs again" {
+  lines = printed("""
+    change c on office
+      save
+      try sketch on office
+        edit assembly quiet
+        save
+        work 100
+    crash office at 50 for 10
+    """)
+  expect lines.filter(line => line.starts_with("60 ms")) == [
+    "60 ms office restarts",
+    "60 ms office takes c back to its last save",
+    "60 ms office cancels c/sketch (undone when its parent went back to a save)",
+    "60 ms office undoes assembly r13",
+    "60 ms office starts c/sketch#2",
+    "60 ms office makes assembly r13: quiet",
+    "60 ms office saves c/sketch#2",
+  ]
+  expect lines.has("Orphans stopped: none") and lines.has("c committed")
+}
+
+test "a child goes back though the same crash erased its parent, and is stopped as an orphan" {
+  lines = printed("""
+    change c on office
+      try sketch on office
+        edit assembly quiet
+        save
+        work 100
+    crash office at 50 for 10
+    """)
+  expect lines.has("c aborted: office crashed before it had decided")
+  expect lines.has("c/sketch on office at 60 ms") and lines.has("office assembly r12 gearbox")
+}
+
+test "a failure from before the save still reaches its vault, though only the crashed one knew" {
+  lines = printed(
+    """
+      change c on office
+        try helical on gears
+          edit pinion helical
+          save
+          work 5000
+        or nothing on office
+        save
+        work 1000
+        try keep on gears
+          edit pinion polished
+      isolate gears at 10 for 500
+      crash office at 600 for 10
+      """,
+    tries: 1,
+  )
+  expect lines.has("c committed") and lines.has("pinion r4 polished by c/keep")
+}
+
+test "a crash during the first save is as with no save, and during a later one goes back" {
+  has_saved = each(false, true)
+  lines = printed("""
+    change c on office
+      {if has_saved { "save" } else { "work 0" }}
+      try teeth on gears
+        edit pinion helical
+      save
+    crash office at 3 for 10
+    """)
+  expect lines.has(
+    if has_saved {
+      "pinion r4 helical by c/teeth#2"
+    } else {
+      "c aborted: office crashed before it had decided"
+    }
+  )
+}
+
+test "a change that has ended doesn't go back, and one that saved at 0 does" {
+  change = "change c on office\n edit assembly quiet\n save\n work 10\n"
+  expect printed(change + "crash office at 11 for 5")
+    .has("c aborted: office crashed before it had decided")
+  expect printed(change + "crash office at {each(0, 10)} for 5").has("c committed")
+}

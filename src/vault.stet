@@ -122,14 +122,15 @@ pub fn Vault.retract(edit self, author: Attempt) -> List<Edit> {
   undone
 }
 
-pub fn Vault.crash(edit self) {
+// The canceled branches are on disk too if `keeps_canceled`, for work that goes on after the crash.
+pub fn Vault.crash(edit self, keeps_canceled: Bool = false) {
   // It keeps every saved edit, in order, and no other.
   claim @tentative == (old @tentative).filter(made => @saved.has(made))
   claim identical(@saved, old @saved)
   claim @stage == old @stage and identical(@permanent, old @permanent)
 
   @tentative.retain(made => @saved.has(made))
-  @canceled.clear()
+  if not keeps_canceled { @canceled.clear() }
 }
 
 // Whether a coordinator that follows the rules could have sent this request by now.

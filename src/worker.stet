@@ -27,13 +27,14 @@ data Progress {
   call: Call? = none,
   saving: Saving? = none,
   last_save: SavePoint? = none,
+  is_interrupted: Bool = false,  // Its vault has crashed, and it has yet to go back to its save.
 
   // Going back leaves these as they are, so that no name is used twice.
   saves_begun: Int = 0,
   call_counts: Map<Size, Int> = Map(),  // How often it has called each task.
 }
 
-fn Progress.is_waiting(self) -> Bool { @call is not none or @saving is not none }
+fn Progress.is_waiting(self) -> Bool { @call is not none or @saving is not none or @is_interrupted }
 
 // The child that an attempt is waiting for, and the alternatives that are left if it fails.
 data Call { child: Attempt, tries: Int, fallbacks: List<Size>, unanswered: Size = 0 }
@@ -47,7 +48,9 @@ pub type Worker {
   // the second run would be handed the results of the first one's children.
   started: Set<Attempt> = Set(),
 
-  // These are in memory. An attempt that has started is in one or the other, until a crash.
+  // These are in memory. An attempt that has started is in one or the other, until a crash. But a
+  // running one that has saved keeps on disk what it takes to go back: its save point, its counts
+  // and the names of its children.
   running: Map<Attempt, Progress> = Map(),
   finished: Map<Attempt, Status> = Map(),
 }
@@ -172,11 +175,11 @@ fn Worker.record_orphans(edit self, branch: Attempt, edit out: Outbox) {
   claim @is_truthful(out.history) and identical(out.history, old out.history)
   claim identical(self, Worker { ..old self, finished: @finished })
 
-  for attempt, _ in @running {
+  for attempt, progress in @running {
     invariant identical(out.history, old out.history)
     invariant every done, status in @finished { @can_back(:status(done, status), out.history) }
 
-    if not attempt.is_within(branch) { continue }
+    if not attempt.is_within(branch) or progress.is_interrupted { continue }
     out.note(:orphan_stopped(attempt))
     @finished[attempt] = :failed(:refused)
   }
@@ -218,7 +221,7 @@ pub fn Worker.answer(edit self, request: Request, edit out: Outbox) -> Reply {
 // After a crash, a success mustn't be remembered, since its edits may be gone. Its parent has to
 // try it again.
 pub spec fn Worker.has_forgotten_its_work(self) -> Bool {
-  @running.is_empty()
+  (every _, progress in @running { progress.is_interrupted and progress.last_save is not none })
     and @finished.is_empty()
     and every made in @vault.tentative { @vault.saved.has(made) }
 }
@@ -230,10 +233,15 @@ pub fn Worker.crash(edit self) {
     if (old self).agrees_with(history) { @agrees_with(history) }
   }
 
-  @running.clear()
+  @running.retain((_, progress) => progress.last_save is not none)
+  for _, edit progress in @running { progress.is_interrupted = true }
   @finished.clear()
-  @vault.crash()
+
+  // Nobody else may know of the failures that an interrupted attempt has to pass on.
+  @vault.crash(keeps_canceled: not @running.is_empty())
 }
+
+pub fn Worker.is_running(self, attempt: Attempt) -> Bool { @running.has(attempt) }
 
 // Starts an attempt if it's new, and otherwise tells its parent how it's doing.
 pub fn Worker.run(edit self, attempt: Attempt, edit out: Outbox) {
