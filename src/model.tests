@@ -1,8 +1,10 @@
 // Runs random change trees through random faults, and compares each run with a model that has one
-// machine, no messages, and a snapshot for each branch. The model is told which attempts a fault
-// ended, which observer.tests checks, and works out the rest from the words of the spec.
+// machine, no messages, and a snapshot for each branch and save. The model is told which attempts a
+// fault ended or set back, which observer.tests and ledger.tests check, and works out the rest from
+// the words of the spec.
 import random
 import ./attempts { Attempt, Edit }
+import ./ledger { Ledger, Setback }
 import ./network { Conditions }
 import ./observer { Observer }
 import ./parser
@@ -15,10 +17,10 @@ const vault_count = 3
 const parts_per_vault = 2
 
 data Job { name: Text, vault: Int, actions: List<Action> }
-type Action = redesign(part: Text, design: Text) | pause(Int) | refuse | choose(List<Job>)
+type Action = redesign(part: Text, design: Text) | pause(Int) | keep | refuse | choose(List<Job>)
 
 // Every job and every design gets a name of its own.
-type Generator { rng: random.Rng, names: Int = 0 }
+type Generator { rng: random.Rng, has_saves: Bool, names: Int = 0 }
 
 fn Generator.name(edit self) -> Text {
   @names += 1
@@ -28,12 +30,19 @@ fn Generator.name(edit self) -> Text {
 fn Generator.job(edit self, depth: Int) -> Job {
   vault = @rng.below(vault_count)
   var actions = List<Action>()
+  if @has_saves and @rng.chance(0.4) { actions.push(:keep) }
   for _ in 0..@rng.between(1, 4) {
     actions.push(match @rng.below(if depth < 3 { 6 } else { 3 }) {
       0 | 1 => :redesign("p{vault}-{@rng.below(parts_per_vault)}", @name())
       2 => :pause(@rng.below(150))
       else => :choose(List.filled_by(@rng.between(1, 3), _ => @job(depth + 1)))
     })
+
+    if @has_saves and @rng.chance(0.5) {
+      // A crash needs time to erase a child's edit before it's saved.
+      if actions.last() is some(:choose(_)) { actions.push(:pause(@rng.below(400))) }
+      actions.push(:keep)
+    }
   }
 
   if @rng.below(if depth == 0 { 20 } else { 5 }) == 0 { actions.push(:refuse) }
@@ -46,6 +55,7 @@ fn Job.text(self, keyword: Str, indent: Str) -> Text {
     match action {
       :redesign(part, design) => text += "{indent} edit {part} {design}\n"
       :pause(length) => text += "{indent} work {length}\n"
+      :keep => text += "{indent} save\n"
       :refuse => text += "{indent} reject no good\n"
       :choose(jobs) => for at, job in jobs {
         text += job.text(if at == 0 { "try" } else { "or" }, "{indent} ")
@@ -56,10 +66,10 @@ fn Job.text(self, keyword: Str, indent: Str) -> Text {
   text
 }
 
-data Trial { top: Job, plan: Plan, tries: Int, outcome: Outcome }
+data Trial { top: Job, plan: Plan, tries: Int, outcome: Outcome, ledger: Ledger }
 
-fn run_trial(seed: i128, has_faults: Bool) -> Trial {
-  var generator = Generator { rng: random.new(seed) }, text = ""
+fn run_trial(seed: i128, has_faults: Bool, has_saves: Bool) -> Trial {
+  var generator = Generator { rng: random.new(seed), has_saves }, text = ""
   for vault in 0..vault_count {
     text += "vault v{vault}\n"
     for part in 0..parts_per_vault { text += " part p{vault}-{part} r0 original\n" }
@@ -89,14 +99,39 @@ fn run_trial(seed: i128, has_faults: Bool) -> Trial {
   shortest = if has_faults { 1 } else { 2 * Int(conditions.max_delay) + 1 }
   timeout = if rng.chance(0.5) { 200 } else { rng.between(shortest, [30, 600][rng.below(2)]) }
 
-  plan = parser.parse(text)
   patience = Patience { timeout: u32(timeout), tries: u32(rng.between(1, 3)) }
-  var observer = Observer.new(plan, conditions, timeout)
+  if has_faults and has_saves {
+    for _ in 0..rng.below(4) { text += aimed_crash(text, conditions, patience, edit rng) }
+  }
+
+  plan = parser.parse(text)
+  var observer = Observer.new(plan, conditions, timeout), ledger = Ledger.new(plan)
   outcome = simulation.run_watched(plan, conditions, patience, (turn, effects) => {
     observer.see(turn, effects)
+    ledger.see(turn, effects)
   })
 
-  Trial { top, plan, tries: patience.tries, outcome }
+  Trial { top, plan, tries: patience.tries, outcome, ledger }
+}
+
+// A crash at a random time seldom falls between an edit and its save. So this rehearses the run,
+// and returns a line that crashes a vault soon after it has handed an unsaved edit up to another.
+fn aimed_crash(
+  text: Str,
+  conditions: Conditions,
+  patience: Patience,
+  edit rng: random.Rng,
+) -> Text {
+  plan = parser.parse(text)
+  lines = simulation.run(plan, conditions, patience).log.filter_map(entry => {
+    :adopted(child) = entry.event else return none
+    task = plan.task_of(child)
+    ends_unsaved = task.steps.last() is some(:revise(_, _))
+    if task.vault == entry.vault or not ends_unsaved { return none }
+    "crash v{task.vault} at {entry.time + rng.below(40)} for {rng.below(60)}\n"
+  })
+
+  rng.choice(lines) else ""
 }
 
 fn Trial.label(self, attempt: Attempt) -> Text {
@@ -112,38 +147,83 @@ data Draft { parts: Map<Text, Version> = Map(), edits: List<EditName> = [] }
 type Model {
   tries: Int,
   faults: Map<Text, Failure>,
+  undone: Set<Text>,
+  setbacks: Map<Text, List<Setback>>,
   draft: Draft = Draft {},
-  earlier: Map<EditName, List<EditName>> = Map(),  // What each edit is made on, even if it fails.
+
+  // What each edit is made on, even if it fails, by how often its author has gone back.
+  earlier: Map<(EditName, Int), List<EditName>> = Map(),
+}
+
+// One attempt's way through its job.
+data Course {
+  label: Text,
+  is_orphan: Bool,
+  setbacks: List<Setback>,
+  times_back: Int = 0,
+  saves: Int = 0,
+  after_save: Size = 0,
+  saved_draft: Draft = Draft {},
+  calls: List<Text> = [],
+}
+
+// The setback that comes before its next save or its end, if any.
+fn Course.coming_setback(self) -> Setback? {
+  setback = try @setbacks.get(@times_back)
+  if setback.saves == @saves { setback } else { none }
 }
 
 fn Model.succeeds(edit self, job: Job, label: Str, is_orphan: Bool) -> Bool {
-  for action in job.actions {
-    match action {
+  var course = Course { label, is_orphan, setbacks: @setbacks.get(label) else [] }
+  loop {
+    got_through = @gets_through(job, edit course)
+    setback = course.coming_setback() else {
+      expect course.times_back == course.setbacks.size
+      return got_through
+    }
+
+    expect course.calls.size == setback.calls
+    @draft = course.saved_draft
+    course.times_back += 1
+  }
+}
+
+// Takes the job's actions from its last save, until it ends or is set back.
+fn Model.gets_through(edit self, job: Job, edit course: Course) -> Bool {
+  for at in course.after_save..job.actions.size {
+    match job.actions[at] {
       :redesign(part, design) => {
         number = (@draft.parts.get(part)?.number else 0) + 1
         @draft.parts[part] = Version { number, design }
-        @earlier[(label, design)] = @draft.edits
-        @draft.edits.push((label, design))
+        @earlier[((course.label, design), course.times_back)] = @draft.edits
+        @draft.edits.push((course.label, design))
       }
       :pause(_) => {}
-      :refuse => return false
-      :choose(jobs) => if not jobs.any(child => @tries_succeed(child, label, is_orphan)) {
-        return false
+      :keep => {
+        if course.coming_setback() is not none { return false }
+        course.saves += 1
+        course.after_save = at + 1
+        course.saved_draft = @draft
       }
+      :refuse => return false
+      :choose(jobs) => if not jobs.any(child => @tries_succeed(child, edit course)) { return false }
     }
   }
 
   true
 }
 
-fn Model.tries_succeed(edit self, job: Job, parent: Str, is_orphan: Bool) -> Bool {
-  for number in 1..=@tries {
-    label = "{parent}/{job.name}#{number}"
+fn Model.tries_succeed(edit self, job: Job, edit parent: Course) -> Bool {
+  for _ in 0..@tries {
+    if parent.coming_setback()?.calls == parent.calls.size { return false }
+    parent.calls.push(job.name)
+    label = "{parent.label}/{job.name}#{parent.calls.count(name => name == job.name)}"
     fault: Failure? = copy @faults.get(label)
-    expect fault != :refused or is_orphan
+    expect fault != :refused or parent.is_orphan
 
     snapshot = copy @draft
-    if @succeeds(job, label, is_orphan or fault is not none) and fault is none { return true }
+    is_orphan = parent.is_orphan or fault is not none or @undone.has(label)
+    if @succeeds(job, label, is_orphan) and fault is none { return true }
     @draft = snapshot
     if fault is none or fault == :refused { return false }
   }
@@ -154,7 +234,8 @@ fn Model.tries_succeed(edit self, job: Job, parent: Str, is_orphan: Bool) -> Boo
 fn Trial.faults(self) -> Map<Text, Failure> {
   var faults = Map<Text, Failure>()
   for entry in @outcome.log {
-    if entry.event is :gave_up(child, failure) and failure is :lost | :silent | :refused {
+    if entry.event is :gave_up(child, failure)
+        and failure is :lost | :erased(_) | :silent | :refused {
       faults[@label(child)] = failure
     }
   }
@@ -162,36 +243,73 @@ fn Trial.faults(self) -> Map<Text, Failure> {
   faults
 }
 
-fn Trial.home_crashed_undecided(self) -> Bool {
-  first = @outcome.log.first_where(entry => {
-    entry.vault == @top.vault and entry.event is :crashed | :decided(_)
+fn Trial.model(self) -> Model {
+  undone = @outcome.log.filter_map(entry => {
+    :gave_up(child, :undone) = entry.event else return none
+    @label(child)
   })
 
-  first?.event == :crashed
+  setbacks = Map.of_pairs(@ledger.setbacks.map((attempt, all) => (@label(attempt), copy all)))
+  Model { tries: @tries, faults: @faults(), undone: Set.of(undone), setbacks }
 }
 
-// The vaults that crashed between making one of these edits and voting.
-fn Trial.vaults_that_lost(self, needed: [EditName]) -> Set<Size> {
-  var at_risk = Set<Size>(), losers = Set<Size>()
+// A crash doesn't count between the change's first save and its end.
+fn Trial.home_crashed_undecided(self) -> Bool {
+  var can_go_back = false
   for entry in @outcome.log {
     match entry.event {
-      :revised(made) => if needed.has(@name_of(made)) { at_risk.add(entry.vault) }
-      :crashed => if at_risk.has(entry.vault) { losers.add(entry.vault) }
+      :saved(top) if top == Attempt.root() => can_go_back = true
+      :succeeded(top) | :failed(top, _) if top == Attempt.root() => can_go_back = false
+      :crashed if entry.vault == @top.vault and not can_go_back => return true
+      :decided(_) => return false
+      else => {}
+    }
+  }
+
+  false
+}
+
+fn Trial.first_save_found_a_loss(self) -> Bool {
+  @outcome.log.any(entry => entry.event is :failed(top, :erased(_)) and top == Attempt.root())
+}
+
+// The edits that were on disk at each crash, in order.
+fn Trial.survivors(self) -> List<Set<EditName>> {
+  @ledger.on_disk_at_crashes.map(edits => Set.of(edits.map(made => @name_of(made))))
+}
+
+// The vaults that crashed between making one of these edits, for the last time, and saving it or
+// voting.
+fn Trial.vaults_that_lost(self, needed: [EditName]) -> Set<Size> {
+  var at_risk = Map<EditName, Size>(), lost = Map<EditName, Size>(), survivors = @survivors()
+  for entry in @outcome.log {
+    match entry.event {
+      :revised(made) => if needed.has(@name_of(made)) {
+        at_risk[@name_of(made)] = entry.vault
+        lost.swap_remove(@name_of(made))
+      }
+      :crashed => {
+        saved = survivors.remove(0)
+        for name, vault in at_risk {
+          if vault == entry.vault and not saved.has(name) { lost[name] = vault }
+        }
+      }
       :voted_yes => {
-        expect not losers.has(entry.vault)
-        at_risk.swap_remove(entry.vault)
+        expect not lost.values().has(entry.vault)
+        at_risk.retain((_, vault) => vault != entry.vault)
       }
       else => {}
     }
   }
 
-  losers
+  Set.of(lost.values())
 }
 
 fn Trial.check_against_model(self) {
   home_crashed = @home_crashed_undecided()
-  var model = Model { tries: @tries, faults: @faults() }
+  var model = @model()
   succeeded = model.succeeds(@top, "/{@top.name}#1", is_orphan: home_crashed)
+    and not @first_save_found_a_loss()
   losers = @vaults_that_lost(model.draft.edits)
   commits = succeeded and not home_crashed and losers.is_empty()
 
@@ -223,15 +341,17 @@ fn Trial.check_against_model(self) {
 // there, less those that a crash erased. When it votes, it holds no failed branch's.
 fn Trial.check_what_work_sees(self, model: Model) {
   var held = List.filled(vault_count, List<Edit>())
-  var since_crash = List.filled(vault_count, Set<EditName>())
+  var unerased = List.filled(vault_count, Set<EditName>())
+  var times_back = Map<Attempt, Int>(), survivors = @survivors()
   for entry in @outcome.log {
     edit tentative = held[entry.vault]
-    edit intact = since_crash[entry.vault]
+    edit intact = unerased[entry.vault]
     match entry.event {
       :revised(made) => {
-        expected = model.earlier[@name_of(made)].filter(name => intact.has(name))
-        expect tentative.map(each => @name_of(each)) == expected
-        expect made.revision.number == tentative.count(each => each.part == made.part) + 1
+        earlier = model.earlier[(@name_of(made), times_back.get(made.author) else 0)]
+        expect tentative.map(each => @name_of(each)) == earlier.filter(name => intact.has(name))
+        latest = tentative.last_where(each => each.part == made.part)
+        expect made.revision.number == (latest?.revision.number else 0) + 1
         tentative.push(made)
         intact.add(@name_of(made))
       }
@@ -239,7 +359,13 @@ fn Trial.check_what_work_sees(self, model: Model) {
         expect tentative.has(made)
         tentative.retain(each => each != made)
       }
-      :crashed | :aborted => {
+      :went_back(attempt) => times_back.increment(attempt)
+      :crashed => {
+        saved = survivors.remove(0)
+        tentative.retain(made => saved.has(@name_of(made)))
+        intact.retain(name => saved.has(name))
+      }
+      :aborted => {
         tentative.clear()
         intact.clear()
       }
@@ -262,6 +388,7 @@ fn Trial.check_orphans(self) {
         expect started.add(attempt)
         running[attempt] = entry.vault
       }
+      :went_back(attempt) => running[attempt] = entry.vault
       :revised(made) => expect running.has(made.author)
       :succeeded(attempt) | :failed(attempt, _) | :orphan_stopped(attempt) =>
         expect running.swap_remove(attempt) == entry.vault
@@ -276,16 +403,25 @@ fn Trial.check_orphans(self) {
   expect running.is_empty()
 }
 
-// An attempt that succeeds has spent all of its `work`, and nothing more unless it had children.
+// An attempt that succeeds has spent all of its `work`, and nothing more unless it had children. If
+// it went back, that counts from then, for the steps after its save.
 fn Trial.check_durations(self) {
   var starts = Map<Attempt, Int>()
   for entry in @outcome.log {
-    if entry.event is :started(attempt) { starts[attempt] = entry.time }
+    if entry.event is :started(attempt) | :went_back(attempt) { starts[attempt] = entry.time }
     :succeeded(attempt) = entry.event else continue
-    steps = @plan.task_of(attempt).steps
+    skipped_saves = @ledger.setbacks.get(attempt)?.last()?.saves else 0
+    stretches = @plan.task_of(attempt).steps.split_where(step => step is :save)
+    steps = stretches[skipped_saves..].flat_map(stretch => copy stretch)
     work = steps.sum(step => if step is :work(length) { Int(length) } else { 0 })
     spent = entry.time - starts[attempt]
-    expect if steps.any(step => step is :call(_)) { spent >= work } else { spent == work }
+
+    // A save may wait for the vault of any earlier child.
+    saves_again = skipped_saves < stretches.size - 1
+    may_wait = stretches[if saves_again { 0 } else { skipped_saves }..].any(
+      stretch => stretch.any(step => step is :call(_))
+    )
+    expect if may_wait { spent >= work } else { spent == work }
   }
 }
 
@@ -300,14 +436,14 @@ fn Trial.edits_after_crashes(self) -> Int {
 }
 
 test "with no faults, only the plan's own rejections fail" (seed: u64) {
-  trial = run_trial(seed, has_faults: false)
-  expect trial.faults().is_empty()
+  trial = run_trial(seed, has_faults: false, has_saves: each(false, true))
+  expect trial.faults().is_empty() and trial.ledger.setbacks.is_empty()
   expect not trial.outcome.log.any(entry => entry.event is :orphan_stopped(_))
   trial.check_against_model()
 }
 
 test "whatever fails, a run agrees with the model and leaves no orphan" (seed: u64) {
-  trial = run_trial(seed, has_faults: true)
+  trial = run_trial(seed, has_faults: true, has_saves: each(false, true))
   trial.check_against_model()
   trial.check_orphans()
 }
@@ -316,7 +452,7 @@ test "the trials reach every ending and fault, and commits that follow orphans" 
   set_time_limit(120s)
   var endings = Map<Text, Int>(), faults = Map<Failure, Int>(), edits_after_crashes = 0
   for seed in 0..3000 {
-    trial = run_trial(seed, has_faults: true)
+    trial = run_trial(seed, has_faults: true, has_saves: false)
     trial.check_against_model()
     trial.check_orphans()
 
@@ -334,4 +470,32 @@ test "the trials reach every ending and fault, and commits that follow orphans" 
   expect endings.size == 5 and endings.all((_, count) => count >= 20)
   expect faults[:lost] >= 100 and faults[:silent] >= 100
   expect edits_after_crashes >= 100
+}
+
+test "the trials with saves reach every way to go back, and commits that follow" {
+  set_time_limit(120s)
+  var seen = Map<Text, Int>()
+  for seed in 0..3000 {
+    trial = run_trial(seed, has_faults: true, has_saves: true)
+    trial.check_against_model()
+    trial.check_orphans()
+
+    log = trial.outcome.log
+    if trial.outcome.decision is :abort(:voted_no(_)) { seen.increment("voted no") }
+    is_commit = trial.outcome.decision is :commit(_)
+    for at, entry in log {
+      kind = match entry.event {
+        :went_back(_) if log[at - 1].event is not :restarted => "back after a loss"
+        :went_back(attempt) => if attempt == Attempt.root() { "top back" } else { "child back" }
+        :gave_up(_, :undone) => "undone"
+        :gave_up(_, :erased(_)) => "first save lost"
+        else => continue
+      }
+
+      seen.increment(kind)
+      if is_commit { seen.increment("{kind}, then a commit") }
+    }
+  }
+
+  expect seen.size == 11 and seen.all((_, count) => count >= 20)
 }

@@ -45,7 +45,7 @@ pub fn Observer.see(edit self, turn: Scheduled, effects: [Effect]) {
 
   for effect in effects {
     match effect {
-      :note(:started(attempt)) => @fates[attempt] = :running
+      :note(:started(attempt) | :went_back(attempt)) => @fates[attempt] = :running
       :note(:succeeded(attempt)) => @fates[attempt] = :succeeded
       :note(:failed(attempt, failure)) => @fates[attempt] = :failed(failure)
       :note(:orphan_stopped(attempt)) => @fates[attempt] = :failed(:refused)
@@ -90,6 +90,7 @@ fn Observer.count_question(edit self, child: Attempt, now: Int) {
 }
 
 fn Observer.check_cause(self, child: Attempt, failure: Failure, turn: Scheduled) {
+  if failure is :undone { return }  // ledger.tests checks these.
   if failure is not :silent {
     expect turn.happening is :arrival(packet) and packet.message == :status(child, :failed(failure))
     return
@@ -117,11 +118,12 @@ fn Observer.check_downtime(edit self, turn: Scheduled, effects: [Effect]) {
   crashes = @plan.outages.filter(outage => outage.kind is :crash and outage.vault == turn.vault)
   if crashes.any(crash => crash.start < turn.time < crash.end()) { expect effects.is_empty() }
 
-  if turn.happening is :alarm(timer, _) {
-    match @timers.find(PendingTimer { due: turn.time, vault: turn.vault, timer }) {
-      some(at) => _ = @timers.swap_remove(at)
-      none => expect effects.is_empty()
-    }
+  // An attempt that goes back may set the very timer that a crash erased, so only an alarm that
+  // does something uses one up.
+  @timers.retain(pending => pending.due >= turn.time)
+  if turn.happening is :alarm(timer, _) and not effects.is_empty() {
+    at = @timers.find(PendingTimer { due: turn.time, vault: turn.vault, timer })
+    _ = @timers.swap_remove(at else panic("an erased timer rang"))
   }
 
   for effect in effects {

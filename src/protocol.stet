@@ -28,7 +28,7 @@ pub data SaveId { attempt: Attempt, number: Int }
 
 pub type Receipt =
   | saved
-  | erased   // A crash has erased one of the edits.
+  | erased   // An edit is gone. If the save is still awaited, a crash has erased it.
   | refused  // The attempt is an orphan.
 
 pub type Failure =

@@ -258,3 +258,29 @@ test "a change that has ended doesn't go back, and one that saved at 0 does" {
     .has("c aborted: office crashed before it had decided")
   expect printed(change + "crash office at {each(0, 10)} for 5").has("c committed")
 }
+
+test "a late request can't start an orphan on top of its successor's saved edits, after a crash" {
+  plan =
+    parser.parse(vaults + "change c on office\n try teeth on gears\n  edit pinion spur\n  save")
+  var gears = Worker.new(Frozen.of(plan), 1, Patience {}), out = Outbox.new(0)
+  (first, second) = (Attempt.root().child(1, 1), Attempt.root().child(1, 2))
+  gears.cancel(first, edit out)
+  gears.run(second, edit out)
+  gears.crash()
+  gears.run(first, edit out)
+  expect gears.vault.tentative.map(made => made.author) == [second]
+}
+
+test "an attempt goes back after each of two crashes in one millisecond, and works once" {
+  lines = printed("""
+    change c on office
+      save
+      edit assembly quiet
+      work 100
+      work 100
+    crash office at 10 for 10
+    crash office at 20 for 0
+    """)
+  expect lines.count(line => line == "20 ms office takes c back to its last save") == 2
+  expect lines.has("220 ms office finishes c") and lines.has("assembly r13 quiet by c")
+}

@@ -122,15 +122,16 @@ pub fn Vault.retract(edit self, author: Attempt) -> List<Edit> {
   undone
 }
 
-// The canceled branches are on disk too if `keeps_canceled`, for work that goes on after the crash.
-pub fn Vault.crash(edit self, keeps_canceled: Bool = false) {
+// While anything is saved here, the canceled branches are on disk too. An attempt that goes back
+// has to pass that news on, and no late orphan may start on top of the saved edits.
+pub fn Vault.crash(edit self, has_save_points: Bool = false) {
   // It keeps every saved edit, in order, and no other.
   claim @tentative == (old @tentative).filter(made => @saved.has(made))
   claim identical(@saved, old @saved)
   claim @stage == old @stage and identical(@permanent, old @permanent)
 
   @tentative.retain(made => @saved.has(made))
-  if not keeps_canceled { @canceled.clear() }
+  if @saved.is_empty() and not has_save_points { @canceled.clear() }
 }
 
 // Whether a coordinator that follows the rules could have sent this request by now.

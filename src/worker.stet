@@ -236,9 +236,7 @@ pub fn Worker.crash(edit self) {
   @running.retain((_, progress) => progress.last_save is not none)
   for _, edit progress in @running { progress.is_interrupted = true }
   @finished.clear()
-
-  // Nobody else may know of the failures that an interrupted attempt has to pass on.
-  @vault.crash(keeps_canceled: not @running.is_empty())
+  @vault.crash(has_save_points: not @running.is_empty())
 }
 
 pub fn Worker.is_running(self, attempt: Attempt) -> Bool { @running.has(attempt) }
