@@ -109,10 +109,22 @@ pub fn Cluster.cancel(edit self, id: Size, branch: Attempt) {
   _ = @vaults[id].cancel(branch)
 }
 
-pub fn Cluster.crash_vault(edit self, id: Size) {
+pub fn Cluster.save(edit self, id: Size, edits: [Edit]) {
   require id < @vaults.size
 
-  @vaults[id].crash()
+  _ = @vaults[id].save(edits)
+}
+
+pub fn Cluster.retract(edit self, id: Size, author: Attempt) {
+  require id < @vaults.size
+
+  _ = @vaults[id].retract(author)
+}
+
+pub fn Cluster.crash_vault(edit self, id: Size, has_save_points: Bool) {
+  require id < @vaults.size
+
+  @vaults[id].crash(has_save_points)
 }
 
 pub fn Cluster.restart_coordinator(edit self) { @coordinator.restart() }

@@ -10,7 +10,7 @@ pub spec data History {
   started: SpecSet<Attempt> = SpecSet(),
   succeeded: SpecSet<Attempt> = SpecSet(),
   failed: SpecSet<Attempt> = SpecSet(),
-  latest_call: SpecMap<Attempt, Try> = SpecMap(),
+  calls: SpecMap<Attempt, SpecSet<Try>> = SpecMap(),
   awaited: SpecMap<Attempt, Attempt> = SpecMap(),  // The child that it's waiting for.
   edits: SpecSet<Edit> = SpecSet(),
 
@@ -18,7 +18,8 @@ pub spec data History {
   // adopted, and those that it canceled itself.
   told: SpecMap<Attempt, SpecSet<Attempt>> = SpecMap(),
 
-  // What its parent did with it. A parent may cancel a child that has succeeded.
+  // What its parent did with it. A parent may cancel a child that has succeeded. If it goes back
+  // to a save, it may cancel one that it had adopted, which then no longer counts as adopted.
   adopted: SpecSet<Attempt> = SpecSet(),
   canceled: SpecSet<Attempt> = SpecSet(),
 }
@@ -27,7 +28,7 @@ pub spec data History {
 pub spec fn History.is_sound(self) -> Bool {
   @hosts.has(Attempt.root())
     and (every attempt: Attempt { @is_sound_at(attempt) })
-    and @calls_are_ordered()
+    and @calls_are_listed()
     and (@started.has(Attempt.root()) or not @told.has(Attempt.root()))
 }
 
@@ -35,7 +36,7 @@ pub spec fn History.is_sound(self) -> Bool {
 // child whose fate it hasn't settled.
 spec fn History.is_sound_at(self, attempt: Attempt) -> Bool {
   (if @started.has(attempt) { @hosts.has(attempt) })
-    and (if @latest_call.has(attempt) { @started.has(attempt) })
+    and (if @calls.has(attempt) { @started.has(attempt) })
     and (if @succeeded.has(attempt) or @failed.has(attempt) {
       @started.has(attempt) and not @awaited.has(attempt)
     })
@@ -54,23 +55,21 @@ pub spec fn History.is_unsettled(self, attempt: Attempt) -> Bool {
   @hosts.has(attempt) and not @adopted.has(attempt) and not @canceled.has(attempt)
 }
 
-// So a child that comes after its parent's latest call is new.
-spec fn History.calls_are_ordered(self) -> Bool {
+// So a child that isn't among its parent's calls is new.
+spec fn History.calls_are_listed(self) -> Bool {
   every child: Attempt {
     every parent: Attempt {
-      if @hosts.has(child) and is_child(child, parent) {
-        @latest_call.get(parent) is some(latest) and not is_later(child.last_try(), latest)
-      }
+      if @hosts.has(child) and is_child(child, parent) { @calls_of(parent).has(child.last_try()) }
     }
   }
 }
 
-pub spec fn is_child(child: Attempt, parent: Attempt) -> Bool {
-  child.path.size == parent.path.size + 1 and child.is_within(parent)
+pub spec fn History.calls_of(self, parent: Attempt) -> SpecSet<Try> {
+  @calls.get(parent) else SpecSet<Try>()
 }
 
-pub spec fn is_later(a: Try, b: Try) -> Bool {
-  a.task > b.task or (a.task == b.task and a.number > b.number)
+pub spec fn is_child(child: Attempt, parent: Attempt) -> Bool {
+  child.path.size == parent.path.size + 1 and child.is_within(parent)
 }
 
 pub spec fn History.new(home: Size) -> History {
@@ -93,13 +92,7 @@ pub spec fn History.is_at_work(self, attempt: Attempt) -> Bool {
 }
 
 pub spec fn History.allows_call(self, parent: Attempt, child: Attempt) -> Bool {
-  @is_at_work(parent)
-    and is_child(child, parent)
-    and if @latest_call.get(parent) is some(latest) {
-      is_later(child.last_try(), latest)
-    } else {
-      true
-    }
+  @is_at_work(parent) and is_child(child, parent) and not @calls_of(parent).has(child.last_try())
 }
 
 pub spec fn History.after_call(self, parent: Attempt, child: Attempt, host: Size) -> History {
@@ -110,7 +103,7 @@ pub spec fn History.after_call(self, parent: Attempt, child: Attempt, host: Size
   History {
     ..self,
     hosts: @hosts.with_entry(child, host),
-    latest_call: @latest_call.with_entry(parent, child.last_try()),
+    calls: @calls.with_entry(parent, @calls_of(parent).with_key(child.last_try())),
     awaited: @awaited.with_entry(parent, child),
     told: @told.with_entry(child, @news_of(parent)),
   }
@@ -120,12 +113,20 @@ pub spec fn History.is_awaited(self, child: Attempt) -> Bool {
   child.parent() is some(parent) and @awaited.get(parent) == child
 }
 
+// A parent cancels the child that it's waiting for, or any earlier one once it waits for none.
+pub spec fn History.may_cancel(self, parent: Attempt, child: Attempt) -> Bool {
+  @awaited.get(parent) == child
+    or (@is_at_work(parent) and is_child(child, parent) and @hosts.has(child))
+}
+
 pub spec fn History.allows(self, event: Event) -> Bool {
   match event {
     :started(attempt) => @hosts.has(attempt) and not @started.has(attempt)
     :revised(made) => @is_at_work(made.author)
     :succeeded(attempt) | :failed(attempt, _) => @is_at_work(attempt)
     :adopted(child) => @is_awaited(child) and @succeeded.has(child)
+    :went_back(attempt) => @is_under_way(attempt)
+    :gave_up(child, :undone) => child.parent() is some(parent) and @may_cancel(parent, child)
     :gave_up(child, _) => @is_awaited(child)
     else => true
   }
@@ -142,6 +143,7 @@ pub spec fn History.after(self, event: Event) -> History {
     :succeeded(attempt) => History { ..self, succeeded: @succeeded.with_key(attempt) }
     :failed(attempt, _) => History { ..self, failed: @failed.with_key(attempt) }
     :adopted(child) => @after_adopting(child.parent() else never, child)
+    :went_back(attempt) if @awaited.get(attempt) is some(child) => @after_canceling(attempt, child)
     :gave_up(child, _) => @after_canceling(child.parent() else never, child)
     else => self
   }
@@ -159,6 +161,7 @@ pub spec fn History.after_adopting(self, parent: Attempt, child: Attempt) -> His
 pub spec fn History.after_canceling(self, parent: Attempt, child: Attempt) -> History {
   History {
     ..self,
+    adopted: @adopted.without(child),
     canceled: @canceled.with_key(child),
     awaited: @awaited.without(parent),
     told: @told.with_entry(parent, @news_of(parent).with_key(child)),
@@ -218,8 +221,8 @@ pub spec fn History.backs_all(self, effects: [Effect]) -> Bool {
   }
 }
 
-// One vault's work turns this history into `later`. It takes nothing back, and it can't act for
-// another vault's attempts.
+// One vault's work turns this history into `later`. It takes nothing back, except an adoption by
+// an attempt that hadn't succeeded, and it can't act for another vault's attempts.
 pub spec fn History.leads_to(self, later: History, vault: Size) -> Bool {
   (every made: Edit {
     if @edits.has(made) { later.edits.has(made) }
@@ -231,19 +234,38 @@ spec fn History.leads_to_at(self, later: History, vault: Size, attempt: Attempt)
   (if @hosts.has(attempt) { later.hosts.get(attempt) == @hosts.get(attempt) })
     and (if @started.has(attempt) { later.started.has(attempt) })
     and (if @succeeded.has(attempt) { later.succeeded.has(attempt) })
-    and (if @adopted.has(attempt) { later.adopted.has(attempt) })
+    and (if @adopted.has(attempt) and not later.adopted.has(attempt) {
+      attempt.parent() is some(parent)
+        and later.hosts.get(parent) == vault
+        and not @succeeded.has(parent)
+    })
     and (if @has_failed(attempt) { later.has_failed(attempt) })
     and (if is_elsewhere {
       later.started.has(attempt) == @started.has(attempt)
         and later.succeeded.has(attempt) == @succeeded.has(attempt)
         and later.failed.has(attempt) == @failed.has(attempt)
-        and later.latest_call.get(attempt) == @latest_call.get(attempt)
+        and identical(later.calls_of(attempt), @calls_of(attempt))
         and later.awaited.get(attempt) == @awaited.get(attempt)
     })
     and if @hosts.has(attempt)
         and (is_elsewhere or @succeeded.has(attempt) or not later.started.has(attempt)) {
           identical(later.news_of(attempt), @news_of(attempt))
         }
+}
+
+// An attempt can lose a handed-up edit only by going back itself, since all those between it and
+// the author have succeeded.
+pub proof fn History.keeps_what_was_handed_up(self, later: History, vault: Size) {
+  require @is_sound(), @leads_to(later, vault)
+
+  claim every attempt: Attempt {
+    every made: Edit {
+      if @has_reached(made, attempt)
+          and (@succeeded.has(attempt) or later.hosts.get(attempt) != vault) {
+        later.has_reached(made, attempt)
+      }
+    }
+  }
 }
 
 // The history has no success that these events lack, and misses none of their failures.

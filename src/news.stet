@@ -87,7 +87,7 @@ proof fn spreads_with_an_adoption(history: History, parent: Attempt, child: Atte
 }
 
 proof fn spreads_with_a_cancel(history: History, parent: Attempt, child: Attempt) {
-  require history.is_sound(), has_spread(history), history.awaited.get(parent) == child
+  require history.is_sound(), has_spread(history), history.may_cancel(parent, child)
 
   claim has_spread(history.after_canceling(parent, child))
 
@@ -106,6 +106,10 @@ pub proof fn spreads_with_an_event(history: History, event: Event) {
 
   if event is :adopted(child) {
     spreads_with_an_adoption(history, child.parent() else never, child)
+  }
+
+  if event is :went_back(attempt) and history.awaited.get(attempt) is some(child) {
+    spreads_with_a_cancel(history, attempt, child)
   }
 
   if event is :gave_up(child, _) {

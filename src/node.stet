@@ -35,8 +35,6 @@ pub spec fn Node.has_led(self, before: History, now: History) -> Bool {
 }
 
 pub fn Node.new(plan: Frozen<Plan>, id: Size, patience: Patience) -> Node {
-  proved require plan.is_ordered()
-
   claim identical(result.worker.plan, plan) and result.id() == id
   claim every home: Size { result.agrees_with(History.new(home)) }
 

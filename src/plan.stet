@@ -34,8 +34,8 @@ pub fn Plan.task_of(self, attempt: Attempt) -> read Task { @tasks[attempt.last_t
 // The vault that runs the top of the change, and coordinates its commit.
 pub fn Plan.home(self) -> Size { @tasks[0].vault }
 
-// Each task calls its children in rising order. So it never names one twice, and no two of its
-// calls make the same Attempt.
+// Each task calls its children in rising order. So it never names one twice, and a child's number
+// rises only when it's retried or its parent goes back.
 pub spec fn Plan.is_ordered(self) -> Bool {
   every task in @tasks {
     every at, step in task.steps {
@@ -45,21 +45,16 @@ pub spec fn Plan.is_ordered(self) -> Bool {
 }
 
 // These tasks rise, and come before all that the steps from `from` on call.
-pub spec fn is_rising(tasks: [Size], steps: [Step], from: Int) -> Bool {
+spec fn is_rising(tasks: [Size], steps: [Step], from: Int) -> Bool {
   every at, task in tasks {
     (every earlier in 0..at { tasks[earlier] < task }) and calls_only_after(task, steps, from)
   }
 }
 
-pub spec fn calls_only_after(task: Int, steps: [Step], from: Int) -> Bool {
+spec fn calls_only_after(task: Int, steps: [Step], from: Int) -> Bool {
   every at, step in steps {
     if at >= from and step is :call(alternatives) {
       every later in alternatives { later > task }
     }
   }
-}
-
-pub spec fn Plan.steps_of(self, attempt: Attempt) -> [Step] {
-  task = @tasks.get(attempt.last_try().task) else return []
-  task.steps
 }

@@ -13,6 +13,15 @@ data SavePoint {
   adopted_since: List<Attempt> = [],
 }
 
+// The children that going back would cancel made none of the edits that it would keep.
+spec fn SavePoint.agrees_with(self, history: History, attempt: Attempt, edits: [Edit]) -> Bool {
+  @edit_count <= edits.size and every child in @adopted_since {
+    is_child(child, attempt)
+      and history.hosts.has(child)
+      and every at in 0..@edit_count { not edits[at].author.is_within(child) }
+  }
+}
+
 // Each vault that holds any of the attempt's edits, with those that came after the last save.
 fn Progress.shares(self) -> Map<Size, List<Edit>> {
   var shares = Map<Size, List<Edit>>()
@@ -29,6 +38,11 @@ fn Progress.shares(self) -> Map<Size, List<Edit>> {
 
 // Returns true if the save needed no other vault, and so is complete.
 fn Worker.begin_save(edit self, attempt: Attempt, edit out: Outbox) -> Bool {
+  proved require @agrees_with(out.history), @is_at_work(attempt)
+
+  claim @has_led(old out.history, out.history)
+  claim if result { @is_at_work(attempt) }
+
   edit progress = @running[attempt]
   var unconfirmed = progress.shares()
   unconfirmed.swap_remove(@vault.id)
@@ -46,6 +60,10 @@ fn Worker.begin_save(edit self, attempt: Attempt, edit out: Outbox) -> Bool {
 
 // Asks the vaults that haven't confirmed a save, again and again for as long as it takes.
 pub fn Worker.ask_to_save(self, id: SaveId, edit out: Outbox) {
+  proved require out.history.confirms(@vault.canceled)
+
+  claim identical(out.history, old out.history)
+
   some(saving) = @running.get(id.attempt)?.saving else return
   if saving.number != id.number { return }
   for vault in saving.unconfirmed.keys().sorted() {
@@ -57,12 +75,26 @@ pub fn Worker.ask_to_save(self, id: SaveId, edit out: Outbox) {
 
 // This vault's side of a save on another. An orphan's edits may be gone without any crash.
 pub fn Worker.store(edit self, attempt: Attempt, edits: [Edit]) -> Receipt {
+  // It confirms just what's on its disk, and saves no other edits.
+  claim every made: Edit {
+    @vault.saved.has(made)
+      == ((old @vault.saved).has(made) or (result == :saved and edits.has(made)))
+  }
+
+  claim every history: History {
+    if (old self).agrees_with(history) { @agrees_with(history) }
+  }
+
   if @vault.is_canceled(attempt) or @vault.stage is not :open { return :refused }
   if @vault.save(edits) { :saved } else { :erased }
 }
 
 // A receipt counts only while its attempt is waiting for that very save.
 pub fn Worker.hear_receipt(edit self, id: SaveId, from: Size, receipt: Receipt, edit out: Outbox) {
+  proved require @agrees_with(out.history)
+
+  claim @has_led(old out.history, out.history)
+
   edit progress = @running.get(id.attempt) else return
   edit saving = progress.saving else return
   if saving.number != id.number { return }
@@ -84,6 +116,10 @@ pub fn Worker.hear_receipt(edit self, id: SaveId, from: Size, receipt: Receipt, 
 
 // The attempt's own vault confirms last, and puts its share on disk along with the save point.
 fn Worker.complete_save(edit self, attempt: Attempt, edit out: Outbox) {
+  proved require @agrees_with(out.history), @running.has(attempt), @running[attempt].call is none
+
+  claim @has_led(old out.history, out.history) and @is_at_work(attempt)
+
   edit progress = @running[attempt]
   shares = progress.shares()
   if shares.get(@vault.id) is some(own) and not @vault.save(own) {
@@ -103,7 +139,13 @@ fn Worker.complete_save(edit self, attempt: Attempt, edit out: Outbox) {
 // Takes each interrupted attempt back to its last save. An ancestor goes first, since it cancels
 // the descendants that it was waiting for.
 pub fn Worker.restart(edit self, edit out: Outbox) {
+  proved require @agrees_with(out.history)
+
+  claim @has_led(old out.history, out.history)
+
   for attempt in @running.keys().sorted_by(attempt => attempt.path.size) {
+    invariant @has_led(old out.history, out.history)
+
     if not @running.has(attempt) { continue }
     @go_back(attempt, edit out)
     @resume(attempt, edit out)
@@ -113,10 +155,30 @@ pub fn Worker.restart(edit self, edit out: Outbox) {
 // Undoes all that the attempt has done since its last save. The other vaults hear of the canceled
 // children as they do of any failed branch.
 fn Worker.go_back(edit self, attempt: Attempt, edit out: Outbox) {
+  proved require @agrees_with(out.history), @running.has(attempt)
+
+  claim @has_led(old out.history, out.history)
+
   children = @running[attempt].rewind()
   out.note(:went_back(attempt))
   for made in @vault.retract(attempt).reversed() { out.note(:undone(made)) }
-  for child in children {
+  for at, child in children {
+    invariant @is_truthful(out.history) and (old out.history).leads_to(out.history, @vault.id)
+    invariant @is_at_work(attempt)
+    invariant every other, _ in @running {
+      every branch: Attempt {
+        if out.history.news_of(other).has(branch) {
+          @vault.canceled.has(branch) or children[at..].has(branch)
+        }
+      }
+    }
+
+    invariant every each in children {
+      is_child(each, attempt)
+        and out.history.hosts.has(each)
+        and every made in @running[attempt].edits { not made.author.is_within(each) }
+    }
+
     out.note(:gave_up(child, :undone))
     @cancel(child, edit out)
   }

@@ -77,14 +77,13 @@ spec fn Simulation.runs(self, plan: Plan) -> Bool {
 }
 
 pub fn run(plan: Plan, conditions: Conditions, patience: Patience) -> Outcome {
-  proved require plan.is_ordered()
-
   claim result.keeps_only_successes(plan)
 
-  // Every edit and every undo goes through these two, whose claims say what a failed branch
-  // restores.
+  // Every edit and every undo goes through these three, whose claims say what a failed branch or
+  // going back restores.
   claim never uses Vault.revise except [Worker.revise]
   claim never uses Vault.cancel except [Worker.cancel]
+  claim never uses Vault.retract except [Worker.go_back]
 
   run_watched(plan, conditions, patience, (_, _) => {})
 }
@@ -96,8 +95,6 @@ pub fn run_watched(
   patience: Patience,
   watch: fn(Scheduled, [Effect]),
 ) -> Outcome {
-  proved require plan.is_ordered()
-
   claim result.keeps_only_successes(plan)
 
   shared_plan = Frozen.of(plan)
@@ -153,6 +150,7 @@ fn Simulation.take_turn(edit self, turn: Scheduled) -> List<Effect> {
   spec before = @out.history
   spec machines = @machines
   @machines[turn.vault].undergo(turn.happening, edit @out)
+  proof before.keeps_what_was_handed_up(@out.history, turn.vault)
   prove every id in 0..@machines.size { @machines[id].node.agrees_with(@out.history) } by {
     if id != turn.vault {
       machines[id].node.worker.still_agrees(before, @out.history, turn.vault)

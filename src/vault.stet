@@ -92,7 +92,11 @@ fn holds_all(held: [Edit], wanted: [Edit]) -> Bool {
   claim result == every made in wanted { held.has(made) }
 
   var missing = Set.of(wanted)
-  for made in reverse held {
+  for at, made in reverse held {
+    invariant every each: Edit {
+      missing.has(each) == (wanted.has(each) and not held[at..].has(each))
+    }
+
     if missing.is_empty() { break }
     missing.swap_remove(made)
   }

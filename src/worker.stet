@@ -1,11 +1,11 @@
 // The rules by which a vault runs subtransactions, retries their children and stops orphans.
 part saving
 
-import ./attempts { Attempt, Edit }
-import ./history { History }
+import ./attempts { Attempt, Edit, Try }
+import ./history { History, is_child }
 import ./news { is_orphan, work_has_heard }
 import ./outbox { Outbox }
-import ./plan { Millis, Plan, calls_only_after, is_rising }
+import ./plan { Millis, Plan }
 import ./protocol { Failure, Message, Packet, Receipt, SaveId, Status }
 import ./vault { Reply, Request, Vault, is_installed }
 
@@ -61,7 +61,7 @@ pub type Worker {
   claim @vault.stage is :open or @running.is_empty()
 
   // The permanent revisions are the plan's, with nothing on top but the committed edits.
-  claim @plan.is_ordered() and @vault.id < @plan.vaults.size
+  claim @vault.id < @plan.vaults.size
   claim if @vault.stage is :committed(edits) {
     is_installed(@plan.vaults[@vault.id].parts, edits, @vault.permanent)
   } else {
@@ -98,18 +98,18 @@ pub spec fn Worker.can_back(self, message: Message, history: History) -> Bool {
 }
 
 spec fn Progress.agrees_with(self, history: History, plan: Plan, attempt: Attempt) -> Bool {
-  steps = plan.steps_of(attempt)
   history.is_under_way(attempt)
     and (every made in @edits { history.has_reached(made, attempt) })
-    and (if history.latest_call.get(attempt) is some(latest) {
-      calls_only_after(latest.task, steps, @next_step)
+    and (every called: Try {
+      if history.calls_of(attempt).has(called) {
+        called.number <= (@call_counts.get(called.task) else 0)
+      }
     })
+    and (if @last_save is some(point) { point.agrees_with(history, attempt, @edits) })
     and if @call is some(call) {
       history.awaited.get(attempt) == call.child
-        and history.latest_call.get(attempt) == call.child.last_try()
         and history.hosts.get(call.child) == plan.tasks.get(call.child.last_try().task)?.vault
-        and is_rising(call.fallbacks, steps, @next_step)
-        and every task in call.fallbacks { task > call.child.last_try().task }
+        and @saving is none
     } else {
       not history.awaited.has(attempt)
     }
@@ -125,11 +125,11 @@ pub proof fn Worker.still_agrees(self, before: History, now: History, other: Siz
   require before.is_sound(), @agrees_with(before), before.leads_to(now, other), other != @vault.id
 
   claim @agrees_with(now)
+
+  before.keeps_what_was_handed_up(now, other)
 }
 
 pub fn Worker.new(plan: Frozen<Plan>, id: Size, patience: Patience) -> Worker {
-  proved require plan.is_ordered()
-
   claim identical(result.plan, plan) and result.vault.id == id
   claim every home: Size { result.agrees_with(History.new(home)) }
 
@@ -276,12 +276,9 @@ pub fn Worker.resume(edit self, attempt: Attempt, edit out: Outbox) {
 
   if not @running.has(attempt) or @running[attempt].is_waiting() { return }
   plan = copy @plan
-  spec first = @running[attempt].next_step
-  for done, step in plan.task_of(attempt).steps[@running[attempt].next_step..] {
+  for step in plan.task_of(attempt).steps[@running[attempt].next_step..] {
     invariant @has_led(old out.history, out.history)
-    invariant @running.get(attempt) is some(progress)
-      and progress.call is none
-      and progress.next_step == first + done
+    invariant @is_at_work(attempt)
 
     @running[attempt].next_step += 1
     match step {
@@ -297,7 +294,7 @@ pub fn Worker.resume(edit self, attempt: Attempt, edit out: Outbox) {
 }
 
 fn Worker.revise(edit self, attempt: Attempt, part: Str, design: Str, edit out: Outbox) {
-  proved require @agrees_with(out.history), @running.has(attempt), @running[attempt].call is none
+  proved require @agrees_with(out.history), @is_at_work(attempt)
 
   // Unless it's an orphan's, an edit is never made on top of a failed branch's, wherever and
   // however that branch failed. The news has always reached this vault first.
@@ -310,9 +307,7 @@ fn Worker.revise(edit self, attempt: Attempt, part: Str, design: Str, edit out: 
   }
 
   claim @has_led(old out.history, out.history)
-  claim @running.get(attempt) is some(progress)
-    and progress.call is none
-    and progress.next_step == (old @running)[attempt].next_step
+  claim @is_at_work(attempt) and @running[attempt].next_step == (old @running)[attempt].next_step
 
   prove every branch: Attempt {
     if not is_orphan(out.history, attempt) and out.history.has_failed(branch) {
@@ -370,18 +365,13 @@ fn Worker.waiting_for(self, child: Attempt) -> Attempt? {
   if progress.call is some(call) and call.child == child { parent } else { none }
 }
 
-// The parent isn't waiting, and these tasks come before all that its remaining steps call.
-spec fn Worker.may_call(self, parent: Attempt, tasks: [Size]) -> Bool {
-  @running.get(parent) is some(progress)
-    and progress.call is none
-    and is_rising(tasks, @plan.steps_of(parent), progress.next_step)
+// It's running here, and waits for neither a child nor a save.
+spec fn Worker.is_at_work(self, attempt: Attempt) -> Bool {
+  @running.get(attempt) is some(progress) and progress.call is none and progress.saving is none
 }
 
 fn Worker.call_first(edit self, parent: Attempt, alternatives: [Size], edit out: Outbox) {
-  proved require @agrees_with(out.history), @may_call(parent, alternatives)
-  proved require if out.history.latest_call.get(parent) is some(latest) {
-    every task in alternatives { task > latest.task }
-  }
+  proved require @agrees_with(out.history), @is_at_work(parent)
 
   claim @has_led(old out.history, out.history)
 
@@ -398,7 +388,7 @@ fn Worker.call(
   fallbacks: [Size],
   edit out: Outbox,
 ) {
-  proved require @agrees_with(out.history), @may_call(parent, [task] + fallbacks)
+  proved require @agrees_with(out.history), @is_at_work(parent)
 
   claim @has_led(old out.history, out.history)
 
