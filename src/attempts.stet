@@ -35,6 +35,29 @@ pub data Revision { number: Int, design: Text }
 // A new revision of a part, and the attempt that made it.
 pub data Edit { author: Attempt, vault: Size, part: Text, revision: Revision }
 
+pub spec fn Edit.is_by_any(self, branches: [Attempt]) -> Bool {
+  any branch in branches { @author.is_within(branch) }
+}
+
+// What's left of these edits once these branches have been canceled.
+pub spec fn without_branches(edits: [Edit], branches: [Attempt]) -> [Edit] {
+  edits.filter(made => not made.is_by_any(branches))
+}
+
+pub proof fn cancels_add_up(edits: [Edit], branches: [Attempt], at: Size) {
+  require at < branches.size
+
+  claim without_branches(edits, branches[..at + 1])
+    == without_branches(edits, branches[..at])
+      .filter(made => not made.author.is_within(branches[at]))
+
+  if edits.last() is some(last) {
+    cancels_add_up(edits[..edits.size - 1], branches, at)
+    prove last.is_by_any(branches[..at + 1])
+      == (last.is_by_any(branches[..at]) or last.author.is_within(branches[at]))
+  }
+}
+
 test "an attempt is within itself and its ancestors, and no others" {
   first = Attempt.root().child(1, 1)
   leaf = first.child(2, 1)

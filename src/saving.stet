@@ -13,13 +13,24 @@ data SavePoint {
   adopted_since: List<Attempt> = [],
 }
 
-// The children that going back would cancel made none of the edits that it would keep.
+// The children that going back would cancel made none of the edits that it would keep, and all the
+// others but the attempt's own.
 spec fn SavePoint.agrees_with(self, history: History, attempt: Attempt, edits: [Edit]) -> Bool {
-  @edit_count <= edits.size and every child in @adopted_since {
-    is_child(child, attempt)
-      and history.hosts.has(child)
-      and every at in 0..@edit_count { not edits[at].author.is_within(child) }
-  }
+  @edit_count <= edits.size
+    and (every child in @adopted_since {
+      is_child(child, attempt)
+        and history.hosts.has(child)
+        and every at in 0..@edit_count { not edits[at].author.is_within(child) }
+    })
+    and every at in @edit_count..edits.size {
+      edits[at].author == attempt or edits[at].is_by_any(@adopted_since)
+    }
+}
+
+// The children that it has called since its last save, and hasn't seen fail.
+spec fn Progress.children_since_save(self) -> [Attempt] {
+  point = @last_save else return []
+  if @call is some(call) { point.adopted_since + [call.child] } else { point.adopted_since }
 }
 
 // Each vault that holds any of the attempt's edits, with those that came after the last save.
@@ -159,33 +170,85 @@ fn Worker.go_back(edit self, attempt: Attempt, edit out: Outbox) {
 
   claim @has_led(old out.history, out.history)
 
+  // It's back at the step after its save, and has just the edits to hand up that it had then.
+  claim (old @running)[attempt].last_save is some(point)
+    and @running.get(attempt) is some(progress)
+    and progress.next_step == point.next_step
+    and progress.edits == (old @running)[attempt].edits[..point.edit_count]
+
+  // Each edit that was handed up to it since then is a canceled child's, so it can't be permanent.
+  claim every child in (old @running)[attempt].children_since_save() {
+    out.history.canceled.has(child)
+  }
+
+  claim (old @running)[attempt].last_save is some(point)
+    and every at in point.edit_count..(old @running)[attempt].edits.size {
+      made = (old @running)[attempt].edits[at]
+      made.author == attempt or made.is_by_any(point.adopted_since)
+    }
+
+  // Its vault loses its own unsaved edits and all of its later children's, and no others.
+  claim @vault.tentative == without_branches(
+    (old @vault.tentative).filter(made => made.author != attempt or (old @vault.saved).has(made)),
+    (old @running)[attempt].children_since_save(),
+  )
+
   children = @running[attempt].rewind()
   out.note(:went_back(attempt))
-  for made in @vault.retract(attempt).reversed() { out.note(:undone(made)) }
+  spec noted = out.history
+  for made in @vault.retract(attempt).reversed() {
+    invariant identical(out.history, noted)
+
+    out.note(:undone(made))
+  }
+
+  @cancel_children(attempt, children, edit out)
+}
+
+fn Worker.cancel_children(edit self, parent: Attempt, children: [Attempt], edit out: Outbox) {
+  proved require @is_truthful(out.history), @is_at_work(parent)
+  proved require @has_news_of_all_but(out.history, children.last())
+  proved require every child in children {
+    is_child(child, parent)
+      and out.history.hosts.has(child)
+      and every made in @running[parent].edits { not made.author.is_within(child) }
+  }
+
+  claim @has_led(old out.history, out.history)
+  claim identical(@running.get(parent), (old @running).get(parent))
+  claim @vault.tentative == without_branches(old @vault.tentative, children)
+  claim every child in children { out.history.canceled.has(child) }
+
   for at, child in children {
     invariant @is_truthful(out.history) and (old out.history).leads_to(out.history, @vault.id)
-    invariant @is_at_work(attempt)
-    invariant every other, _ in @running {
-      every branch: Attempt {
-        if out.history.news_of(other).has(branch) {
-          @vault.canceled.has(branch) or children[at..].has(branch)
-        }
-      }
-    }
+    invariant identical(@running.get(parent), (old @running).get(parent))
+    invariant @vault.tentative == without_branches(old @vault.tentative, children[..at])
+    invariant every done in children[..at] { out.history.canceled.has(done) }
+    invariant @has_news_of_all_but(
+      out.history,
+      if at < children.size { children.last() } else { none },
+    )
 
-    invariant every each in children {
-      is_child(each, attempt)
-        and out.history.hosts.has(each)
-        and every made in @running[attempt].edits { not made.author.is_within(each) }
-    }
-
+    proof cancels_add_up(old @vault.tentative, children, at)
     out.note(:gave_up(child, :undone))
     @cancel(child, edit out)
   }
 }
 
+// In the history, going back cancels the awaited child at once. Its vault hears of that one last.
+spec fn Worker.has_news_of_all_but(self, history: History, awaited: Attempt?) -> Bool {
+  every attempt, _ in @running {
+    every branch: Attempt {
+      if history.news_of(attempt).has(branch) { @vault.canceled.has(branch) or awaited == branch }
+    }
+  }
+}
+
 // Returns the children that were called since the save and haven't failed, in the order called.
 fn Progress.rewind(edit self) -> List<Attempt> {
+  claim result == (old self).children_since_save()
+  claim if old @call is some(call) { result.last() == call.child }
+
   edit point = @last_save else panic("the attempt has saved")
   @next_step = point.next_step
   @edits.truncate(point.edit_count)

@@ -37,8 +37,22 @@ pub type Vault {
     every branch in @canceled { not made.author.is_within(branch) }
   }
 
+  // A part's revisions rise, so no edit is held twice, and a new one is never taken for a saved
+  // one.
+  claim are_rising(@tentative)
+
   // Whatever undoes an edit takes it off the disk too.
   claim every made in @saved { @tentative.has(made) }
+
+spec fn are_rising(edits: [Edit]) -> Bool {
+  every later in 0..edits.size {
+    every earlier in 0..later {
+      if edits[earlier].part == edits[later].part {
+        edits[earlier].revision.number < edits[later].revision.number
+      }
+    }
+  }
+}
 
 pub fn Vault.new(id: Size, take parts: Map<Text, Revision>) -> Vault {
   Vault { id, permanent: parts }
@@ -64,6 +78,7 @@ pub fn Vault.revise(edit self, author: Attempt, part: Str, design: Str) -> Edit 
   proved require not @is_canceled(author)
 
   claim result.author == author and result.part == part and result.revision.design == design
+  claim not @saved.has(result)
   claim result.revision.number == (old self).visible(part).number + 1
   claim identical(self, Vault { ..old self, tentative: old @tentative + [result] })
 

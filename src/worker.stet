@@ -1,7 +1,7 @@
 // The rules by which a vault runs subtransactions, retries their children and stops orphans.
 part saving
 
-import ./attempts { Attempt, Edit, Try }
+import ./attempts { Attempt, Edit, Try, cancels_add_up, without_branches }
 import ./history { History, is_child }
 import ./news { is_orphan, work_has_heard }
 import ./outbox { Outbox }
@@ -157,8 +157,10 @@ pub fn Worker.cancel(edit self, branch: Attempt, edit out: Outbox) {
   // Only a branch that has really failed is undone, and all the other edits stay as they were.
   claim @vault.tentative == (old @vault.tentative).filter(made => not made.author.is_within(branch))
   claim every attempt: Attempt {
-    @running.get(attempt)
-      == if attempt.is_within(branch) { none } else { (old @running).get(attempt) }
+    identical(
+      @running.get(attempt),
+      if attempt.is_within(branch) { none } else { (old @running).get(attempt) },
+    )
   }
 
   if @vault.canceled.has(branch) { return }
