@@ -1,7 +1,7 @@
 // What has become of every attempt, on all the vaults together. No node knows this, and it takes
 // no memory: it's only for proofs. Its `require` lines are the rules that a node has to keep.
 import ./attempts { Attempt, Edit, Try }
-import ./protocol { Effect, Event, Message, Packet }
+import ./protocol { Effect, Event, Message, Packet, SaveId }
 
 pub spec data History {
   hosts: SpecMap<Attempt, Size>,  // Each attempt that was called, and on which vault.
@@ -22,6 +22,9 @@ pub spec data History {
   // to a save, it may cancel one that it had adopted, which then no longer counts as adopted.
   adopted: SpecSet<Attempt> = SpecSet(),
   canceled: SpecSet<Attempt> = SpecSet(),
+
+  saves: SpecMap<SaveId, List<Edit>> = SpecMap(),  // The new edits that each save is for.
+  written: SpecSet<Edit> = SpecSet(),  // The edits that their vault has ever put on disk.
 }
 
 // What's true of every history in which the rules were kept.
@@ -29,6 +32,9 @@ pub spec fn History.is_sound(self) -> Bool {
   @hosts.has(Attempt.root())
     and (every attempt: Attempt { @is_sound_at(attempt) })
     and @calls_are_listed()
+    and (every id: SaveId {
+      if @saves.has(id) { @started.has(id.attempt) }
+    })
     and (@started.has(Attempt.root()) or not @told.has(Attempt.root()))
 }
 
@@ -109,6 +115,36 @@ pub spec fn History.after_call(self, parent: Attempt, child: Attempt, host: Size
   }
 }
 
+pub spec fn History.after_asking(self, id: SaveId, edits: [Edit]) -> History {
+  require @is_sound(), @started.has(id.attempt), not @saves.has(id)
+
+  claim result.is_sound()
+
+  History { ..self, saves: @saves.with_entry(id, edits) }
+}
+
+pub spec fn History.after_writing(self, edits: [Edit]) -> History {
+  require @is_sound()
+
+  claim result.is_sound()
+
+  History { ..self, written: with_all(@written, edits) }
+}
+
+spec fn with_all(known: SpecSet<Edit>, edits: [Edit]) -> SpecSet<Edit> {
+  claim every made: Edit { result.has(made) == (known.has(made) or edits.has(made)) }
+
+  last = edits.last() else return known
+  with_all(known, edits[..edits.size - 1]).with_key(last)
+}
+
+// `share` has those of the edits that are on this vault, and no others.
+pub spec fn is_share(share: [Edit], edits: [Edit], vault: Size) -> Bool {
+  (every made in share { made.vault == vault and edits.has(made) }) and every made in edits {
+    if made.vault == vault { share.has(made) }
+  }
+}
+
 pub spec fn History.is_awaited(self, child: Attempt) -> Bool {
   child.parent() is some(parent) and @awaited.get(parent) == child
 }
@@ -186,6 +222,11 @@ pub spec fn History.vouches_for(self, attempt: Attempt, edits: [Edit]) -> Bool {
   @succeeded.has(attempt) and every made in edits { @has_reached(made, attempt) }
 }
 
+// The edit's author, or an ancestor, has failed or been canceled.
+pub spec fn History.has_doomed(self, made: Edit) -> Bool {
+  any branch: Attempt { @has_failed(branch) and made.author.is_within(branch) }
+}
+
 // These branches have all really failed.
 pub spec fn History.confirms(self, known: Set<Attempt>) -> Bool {
   every branch in known { @has_failed(branch) }
@@ -206,13 +247,27 @@ pub spec fn History.backs(self, message: Message, to: Size, known: Set<Attempt>)
       @hosts.get(attempt) == to and (@started.has(attempt) or @keeps_up(known, attempt))
     :status(attempt, :succeeded(edits)) =>
       @vouches_for(attempt, edits) and @keeps_up(known, attempt)
+    :save(id, share) => @saves.get(id) is some(edits) and is_share(share, edits, to)
     :request(:prepare(needed)) => @vouches_for(Attempt.root(), needed)
     else => true
   }
 }
 
+// A vault confirms a save only once it has written its whole share.
+pub spec fn History.backs_sender(self, message: Message, from: Size) -> Bool {
+  if message is :receipt(id, :saved) {
+    @saves.get(id) is some(edits) and every made in edits {
+      if made.vault == from { @written.has(made) }
+    }
+  } else {
+    true
+  }
+}
+
 pub spec fn History.backs_packet(self, packet: Packet) -> Bool {
-  @confirms(packet.canceled) and @backs(packet.message, packet.to, packet.canceled)
+  @confirms(packet.canceled)
+    and @backs(packet.message, packet.to, packet.canceled)
+    and @backs_sender(packet.message, packet.from)
 }
 
 pub spec fn History.backs_all(self, effects: [Effect]) -> Bool {
@@ -225,8 +280,17 @@ pub spec fn History.backs_all(self, effects: [Effect]) -> Bool {
 // an attempt that hadn't succeeded, and it can't act for another vault's attempts.
 pub spec fn History.leads_to(self, later: History, vault: Size) -> Bool {
   (every made: Edit {
-    if @edits.has(made) { later.edits.has(made) }
-  }) and every attempt: Attempt { @leads_to_at(later, vault, attempt) }
+    (if @edits.has(made) { later.edits.has(made) })
+      and if @written.has(made) or made.vault != vault {
+        later.written.has(made) == @written.has(made)
+      }
+  })
+    and (every id: SaveId {
+      if @saves.has(id) or later.hosts.get(id.attempt) != vault {
+        later.saves.get(id) == @saves.get(id)
+      }
+    })
+    and every attempt: Attempt { @leads_to_at(later, vault, attempt) }
 }
 
 spec fn History.leads_to_at(self, later: History, vault: Size, attempt: Attempt) -> Bool {
@@ -263,6 +327,19 @@ pub proof fn History.keeps_what_was_handed_up(self, later: History, vault: Size)
       if @has_reached(made, attempt)
           and (@succeeded.has(attempt) or later.hosts.get(attempt) != vault) {
         later.has_reached(made, attempt)
+      }
+    }
+  }
+}
+
+// So canceling a child takes edits from no attempt but its parent, and only that child's.
+pub proof fn History.cancel_takes_only_its_edits(self, parent: Attempt, child: Attempt) {
+  require @is_sound(), @is_under_way(parent), is_child(child, parent)
+
+  claim every attempt: Attempt {
+    every made: Edit {
+      if @has_reached(made, attempt) and (attempt != parent or not made.author.is_within(child)) {
+        @after_canceling(parent, child).has_reached(made, attempt)
       }
     }
   }

@@ -67,7 +67,7 @@ pub fn Node.receive(edit self, packet: Packet, edit out: Outbox) {
     :status(attempt, status) if attempt == Attempt.root() => @end_work(status, edit out)
     :status(child, status) => @worker.hear(child, status, edit out)
     :save(id, edits) => {
-      receipt = @worker.store(id.attempt, edits)
+      receipt = @worker.store(id.attempt, edits, edit out)
       @worker.send(packet.from, :receipt(id, receipt), edit out)
     }
     :receipt(id, receipt) => @worker.hear_receipt(id, packet.from, receipt, edit out)

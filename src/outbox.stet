@@ -2,11 +2,11 @@
 //
 // All the nodes of a run share one outbox, so for proofs it also keeps the run's history. A node
 // can note only what that history allows, and send only what it backs.
-import ./attempts { Attempt }
+import ./attempts { Attempt, Edit }
 import ./history { History }
 import ./news
 import ./plan { Millis }
-import ./protocol { Effect, Event, Packet, Timer }
+import ./protocol { Effect, Event, Packet, SaveId, Timer }
 
 pub type Outbox {
   pub readonly effects: List<Effect>,
@@ -50,6 +50,22 @@ pub fn Outbox.note_call(edit self, parent: Attempt, child: Attempt, host: Size) 
 
   proof news.spreads_with_a_call(@history, parent, child, host)
   @history = proof_only(@history.after_call(parent, child, host))
+}
+
+// Nor is the beginning of a save.
+pub fn Outbox.note_asking(edit self, id: SaveId, edits: [Edit]) {
+  proved require @history.started.has(id.attempt), not @history.saves.has(id)
+
+  claim identical(@history, (old @history).after_asking(id, edits))
+
+  @history = proof_only(@history.after_asking(id, edits))
+}
+
+// Nor is a write to a vault's disk.
+pub fn Outbox.note_writing(edit self, edits: [Edit]) {
+  claim identical(@history, (old @history).after_writing(edits))
+
+  @history = proof_only(@history.after_writing(edits))
 }
 
 pub fn Outbox.send(edit self, take packet: Packet) {

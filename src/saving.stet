@@ -13,10 +13,11 @@ data SavePoint {
   adopted_since: List<Attempt> = [],
 }
 
-// The children that going back would cancel made none of the edits that it would keep, and all the
-// others but the attempt's own.
+// Every edit that it covers has been written to disk. The children that going back would cancel
+// made none of the edits that it would keep, and all the others but the attempt's own.
 spec fn SavePoint.agrees_with(self, history: History, attempt: Attempt, edits: [Edit]) -> Bool {
   @edit_count <= edits.size
+    and (every at in 0..@edit_count { history.written.has(edits[at]) })
     and (every child in @adopted_since {
       is_child(child, attempt)
         and history.hosts.has(child)
@@ -27,6 +28,36 @@ spec fn SavePoint.agrees_with(self, history: History, attempt: Attempt, edits: [
     }
 }
 
+// A vault leaves a save's list only once it has written its share.
+spec fn Progress.saves_agree_with(self, history: History, attempt: Attempt) -> Bool {
+  (every id: SaveId {
+    if history.saves.has(id) and id.attempt == attempt { id.number <= @saves_begun }
+  })
+    and if @saving is some(saving) {
+      history.saves.get(SaveId { attempt, number: saving.number }) is some(edits)
+        and @saved_count() <= @edits.size
+        and edits == @edits[@saved_count()..]
+        and (every vault, share in saving.unconfirmed { is_share(share, edits, vault) })
+        and every made in edits {
+          history.written.has(made)
+            or saving.unconfirmed.has(made.vault)
+            or history.hosts.get(attempt) == made.vault
+        }
+    }
+}
+
+// Whatever crashes come, an edit that this vault has written stays on its disk, until its branch
+// fails or the vault votes or aborts.
+pub spec fn Worker.keeps_saved_edits(self, history: History) -> Bool {
+  every made: Edit {
+    if history.written.has(made) and made.vault == @vault.id and @vault.stage is :open | :swept {
+      @vault.saved.has(made) or history.has_doomed(made)
+    }
+  }
+}
+
+fn Progress.saved_count(self) -> Size { @last_save?.edit_count else 0 }
+
 // The children that it has called since its last save, and hasn't seen fail.
 spec fn Progress.children_since_save(self) -> [Attempt] {
   point = @last_save else return []
@@ -35,12 +66,25 @@ spec fn Progress.children_since_save(self) -> [Attempt] {
 
 // Each vault that holds any of the attempt's edits, with those that came after the last save.
 fn Progress.shares(self) -> Map<Size, List<Edit>> {
+  proved require @saved_count() <= @edits.size
+
+  claim every vault, share in result { is_share(share, @edits[@saved_count()..], vault) }
+  claim every made in @edits[@saved_count()..] { result.has(made.vault) }
+
   var shares = Map<Size, List<Edit>>()
   if @last_save is some(point) {
-    for vault in point.vaults { shares[vault] = [] }
+    for vault in point.vaults {
+      invariant every _, share in shares { share.is_empty() }
+
+      shares[vault] = []
+    }
   }
 
-  for made in @edits[(@last_save?.edit_count else 0)..] {
+  unsaved = @edits[@saved_count()..]
+  for at, made in unsaved {
+    invariant every vault, share in shares { is_share(share, unsaved[..at], vault) }
+    invariant every done in unsaved[..at] { shares.has(done.vault) }
+
     shares.get_or_insert(made.vault, []).push(made)
   }
 
@@ -64,6 +108,7 @@ fn Worker.begin_save(edit self, attempt: Attempt, edit out: Outbox) -> Bool {
 
   progress.saves_begun += 1
   id = SaveId { attempt, number: progress.saves_begun }
+  out.note_asking(id, progress.edits[progress.saved_count()..])
   progress.saving = Saving { number: id.number, unconfirmed }
   @ask_to_save(id, edit out)
   false
@@ -71,7 +116,7 @@ fn Worker.begin_save(edit self, attempt: Attempt, edit out: Outbox) -> Bool {
 
 // Asks the vaults that haven't confirmed a save, again and again for as long as it takes.
 pub fn Worker.ask_to_save(self, id: SaveId, edit out: Outbox) {
-  proved require out.history.confirms(@vault.canceled)
+  proved require @agrees_with(out.history)
 
   claim identical(out.history, old out.history)
 
@@ -85,24 +130,29 @@ pub fn Worker.ask_to_save(self, id: SaveId, edit out: Outbox) {
 }
 
 // This vault's side of a save on another. An orphan's edits may be gone without any crash.
-pub fn Worker.store(edit self, attempt: Attempt, edits: [Edit]) -> Receipt {
+pub fn Worker.store(edit self, attempt: Attempt, edits: [Edit], edit out: Outbox) -> Receipt {
+  proved require @agrees_with(out.history), every made in edits { made.vault == @vault.id }
+
   // It confirms just what's on its disk, and saves no other edits.
   claim every made: Edit {
     @vault.saved.has(made)
       == ((old @vault.saved).has(made) or (result == :saved and edits.has(made)))
   }
 
-  claim every history: History {
-    if (old self).agrees_with(history) { @agrees_with(history) }
+  claim @has_led(old out.history, out.history)
+  claim if result == :saved {
+    every made in edits { out.history.written.has(made) }
   }
 
   if @vault.is_canceled(attempt) or @vault.stage is not :open { return :refused }
-  if @vault.save(edits) { :saved } else { :erased }
+  if not @vault.save(edits) { return :erased }
+  out.note_writing(edits)
+  :saved
 }
 
 // A receipt counts only while its attempt is waiting for that very save.
 pub fn Worker.hear_receipt(edit self, id: SaveId, from: Size, receipt: Receipt, edit out: Outbox) {
-  proved require @agrees_with(out.history)
+  proved require @agrees_with(out.history), out.history.backs_sender(:receipt(id, receipt), from)
 
   claim @has_led(old out.history, out.history)
 
@@ -128,13 +178,20 @@ pub fn Worker.hear_receipt(edit self, id: SaveId, from: Size, receipt: Receipt, 
 // The attempt's own vault confirms last, and puts its share on disk along with the save point.
 fn Worker.complete_save(edit self, attempt: Attempt, edit out: Outbox) {
   proved require @agrees_with(out.history), @running.has(attempt), @running[attempt].call is none
+  proved require every made in @running[attempt].edits {
+    made.vault == @vault.id or out.history.written.has(made)
+  }
 
   claim @has_led(old out.history, out.history) and @is_at_work(attempt)
 
+  // Each edit of the attempt, its own or handed up, has been written by the vault that holds it.
+  claim every made in (old @running)[attempt].edits { out.history.written.has(made) }
+
   edit progress = @running[attempt]
   shares = progress.shares()
-  if shares.get(@vault.id) is some(own) and not @vault.save(own) {
-    panic("no attempt runs on past a crash of its own vault")
+  if shares.get(@vault.id) is some(own) {
+    if not @vault.save(own) { panic("no attempt runs on past a crash of its own vault") }
+    out.note_writing(own)
   }
 
   progress.saving = none
@@ -230,9 +287,32 @@ fn Worker.cancel_children(edit self, parent: Attempt, children: [Attempt], edit 
     )
 
     proof cancels_add_up(old @vault.tentative, children, at)
-    out.note(:gave_up(child, :undone))
-    @cancel(child, edit out)
+    @cancel_child(parent, child, edit out)
   }
+}
+
+fn Worker.cancel_child(edit self, parent: Attempt, child: Attempt, edit out: Outbox) {
+  proved require @is_truthful(out.history), @is_at_work(parent)
+  proved require is_child(child, parent), out.history.hosts.has(child)
+  proved require every made in @running[parent].edits { not made.author.is_within(child) }
+
+  claim @is_truthful(out.history)
+  claim identical(out.history, (old out.history).after_canceling(parent, child))
+  claim @vault.tentative == (old @vault.tentative).filter(made => not made.author.is_within(child))
+  claim identical(@running.get(parent), (old @running).get(parent))
+  claim every attempt, _ in @running { (old @running).has(attempt) }
+  claim every known: Attempt {
+    @vault.canceled.has(known) == (known == child or (old @vault.canceled).has(known))
+  }
+
+  // These steps make the proof many times quicker.
+  prove child.parent() == parent
+  proof out.history.cancel_takes_only_its_edits(parent, child)
+  out.note(:gave_up(child, :undone))
+  prove identical(out.history, (old out.history).after_canceling(parent, child))
+  prove every attempt, progress in @running { progress.agrees_with(out.history, @plan, attempt) }
+  prove every attempt, status in @finished { @can_back(:status(attempt, status), out.history) }
+  @cancel(child, edit out)
 }
 
 // In the history, going back cancels the awaited child at once. Its vault hears of that one last.

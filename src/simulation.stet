@@ -1,7 +1,7 @@
 // Runs a plan's nodes on the simulated network, in simulated time, until nothing is left to happen.
 import ./attempts { Attempt }
 import ./coordinator { Decision }
-import ./history { History, may_be_permanent }
+import ./history { History, may_be_permanent, what_reaches_the_top_may_be_permanent }
 import ./network { Conditions, Network }
 import ./node { Node }
 import ./outbox { Outbox, events_in }
@@ -69,6 +69,10 @@ type Simulation {
   claim every id, machine in @machines {
     machine.node.id() == id and machine.node.agrees_with(@out.history)
   }
+
+  // No crash loses an edit once its save is complete. `Worker.complete_save` says that it's written
+  // by then.
+  claim every machine in @machines { machine.node.worker.keeps_saved_edits(@out.history) }
   claim every due in @agenda.items() { due.happening.is_possible(due.vault, @out.history) }
 
 spec fn Simulation.runs(self, plan: Plan) -> Bool {
@@ -78,6 +82,9 @@ spec fn Simulation.runs(self, plan: Plan) -> Bool {
 
 pub fn run(plan: Plan, conditions: Conditions, patience: Patience) -> Outcome {
   claim result.keeps_only_successes(plan)
+
+  // Only these two put edits on disk, and their claims say which.
+  claim never uses Vault.save except [Worker.store, Worker.complete_save]
 
   // Every edit and every undo goes through these three, whose claims say what a failed branch or
   // going back restores.
@@ -125,9 +132,23 @@ pub fn run_watched(
     panic("a coordinator keeps a timer until it has decided")
   }
 
+  spec history = simulation.out.history
+  spec events = events_of(simulation.log)
   prove every machine in simulation.machines {
     if machine.node.worker.vault.stage is :committed(edits) {
-      every made in edits { may_be_permanent(made, events_of(simulation.log)) }
+      every made in edits { may_be_permanent(made, events) }
+    }
+  } by {
+    if machine.node.worker.vault.stage is :committed(edits) {
+      what_reaches_the_top_may_be_permanent(history, events, edits)
+    }
+  }
+
+  prove if decision is :commit(edits) {
+    every made in edits { may_be_permanent(made, events) }
+  } by {
+    if decision is :commit(edits) {
+      what_reaches_the_top_may_be_permanent(history, events, edits)
     }
   }
 

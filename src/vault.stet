@@ -122,6 +122,10 @@ fn holds_all(held: [Edit], wanted: [Edit]) -> Bool {
 // Undoes the edits of a failed branch and its descendants, saved or not, and returns them.
 pub fn Vault.cancel(edit self, branch: Attempt) -> List<Edit> {
   claim @tentative == (old @tentative).filter(made => not made.author.is_within(branch))
+  claim every made: Edit {
+    @saved.has(made) == ((old @saved).has(made) and not made.author.is_within(branch))
+  }
+
   claim @canceled.has(branch) and @stage == old @stage and identical(@permanent, old @permanent)
 
   undone = @tentative.filter(made => made.author.is_within(branch))

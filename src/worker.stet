@@ -2,7 +2,7 @@
 part saving
 
 import ./attempts { Attempt, Edit, Try, cancels_add_up, without_branches }
-import ./history { History, is_child }
+import ./history { History, is_child, is_share }
 import ./news { is_orphan, work_has_heard }
 import ./outbox { Outbox }
 import ./plan { Millis, Plan }
@@ -78,6 +78,7 @@ pub spec fn Worker.agrees_with(self, history: History) -> Bool {
 
 spec fn Worker.is_truthful(self, history: History) -> Bool {
   history.confirms(@vault.canceled)
+    and @keeps_saved_edits(history)
     and (every attempt: Attempt {
       if history.started.has(attempt) and history.hosts.get(attempt) == @vault.id {
         @started.has(attempt)
@@ -106,6 +107,7 @@ spec fn Progress.agrees_with(self, history: History, plan: Plan, attempt: Attemp
       }
     })
     and (if @last_save is some(point) { point.agrees_with(history, attempt, @edits) })
+    and @saves_agree_with(history, attempt)
     and if @call is some(call) {
       history.awaited.get(attempt) == call.child
         and history.hosts.get(call.child) == plan.tasks.get(call.child.last_try().task)?.vault
@@ -138,7 +140,8 @@ pub fn Worker.new(plan: Frozen<Plan>, id: Size, patience: Patience) -> Worker {
 
 pub fn Worker.send(self, to: Size, take message: Message, edit out: Outbox) {
   proved require out.history.confirms(@vault.canceled),
-    out.history.backs(message, to, @vault.canceled)
+    out.history.backs(message, to, @vault.canceled),
+    out.history.backs_sender(message, @vault.id)
 
   claim identical(out.history, old out.history)
 
