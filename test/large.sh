@@ -46,3 +46,30 @@ expect_line 'r0 -> r2000  d2000' --loss 20 --duplicates 20 --tries 10
 } > plan
 expect_line 'r0 -> r299  d300'
 [ "$(grep -c ' on v0 at ' out)" = 299 ]
+
+# 100,000 subtransactions with a save after each, and crashes of both vaults on the way.
+{
+  header
+  awk 'BEGIN { for (i = 1; i <= 100000; i++) print " try t" i " on v1\n  edit p1 d" i "\n save" }'
+  awk 'BEGIN { for (i = 1; i <= 20; i++) print "crash v" i % 2 " at " i * 100003 " for 5" }'
+} > plan
+expect_line 'r0 -> r100000  d100000'
+grep -qF 'undone when its parent went back to a save' out
+
+# One save of 100,000 edits.
+{
+  header
+  awk 'BEGIN { for (i = 1; i <= 100000; i++) print " try t" i " on v1\n  edit p1 d" i }'
+  printf ' save\n work 1000000\ncrash v1 at 500000 for 10\n'
+} > plan
+expect_line 'r0 -> r100000  d100000' --delay 1
+
+# Going back past 2,000 children that had saved.
+{
+  header
+  echo ' save'
+  awk 'BEGIN { for (i = 1; i <= 2000; i++) print " try t" i " on v1\n  edit p1 d" i "\n  save" }'
+  printf ' work 100000\ncrash v0 at 50000 for 10\n'
+} > plan
+expect_line 'r0 -> r2000  d2000'
+[ "$(grep -c 'undone when' out)" = 2000 ]
