@@ -51,11 +51,7 @@ pub proof fn cancels_add_up(edits: [Edit], branches: [Attempt], at: Size) {
     == without_branches(edits, branches[..at])
       .filter(made => not made.author.is_within(branches[at]))
 
-  if edits.last() is some(last) {
-    cancels_add_up(edits[..edits.size - 1], branches, at)
-    prove last.is_by_any(branches[..at + 1])
-      == (last.is_by_any(branches[..at]) or last.author.is_within(branches[at]))
-  }
+  if edits.last() is some(last) { cancels_add_up(edits[..edits.size - 1], branches, at) }
 }
 
 test "an attempt is within itself and its ancestors, and no others" {

@@ -112,6 +112,7 @@ pub proof fn spreads_with_an_event(history: History, event: Event) {
     spreads_with_a_cancel(history, attempt, child)
   }
 
+  // This covers the children that are undone when their parent goes back, too.
   if event is :gave_up(child, _) {
     spreads_with_a_cancel(history, child.parent() else never, child)
   }

@@ -253,6 +253,16 @@ fn Worker.go_back(edit self, attempt: Attempt, edit out: Outbox) {
   children = @running[attempt].rewind()
   out.note(:went_back(attempt))
   spec noted = out.history
+
+  // These steps make the proof many times quicker.
+  prove every child: Attempt {
+    noted.adopted.has(child) == (old out.history).adopted.has(child)
+  }
+
+  prove @running[attempt].agrees_with(noted, @plan, attempt)
+  prove every other, progress in @running { progress.agrees_with(noted, @plan, other) }
+  prove every other, status in @finished { @can_back(:status(other, status), noted) }
+  prove @is_truthful(noted)
   for made in @vault.retract(attempt).reversed() {
     invariant identical(out.history, noted)
 
@@ -280,7 +290,6 @@ fn Worker.cancel_children(edit self, parent: Attempt, children: [Attempt], edit 
     invariant @is_truthful(out.history) and (old out.history).leads_to(out.history, @vault.id)
     invariant identical(@running.get(parent), (old @running).get(parent))
     invariant @vault.tentative == without_branches(old @vault.tentative, children[..at])
-    invariant every done in children[..at] { out.history.canceled.has(done) }
     invariant @has_news_of_all_but(
       out.history,
       if at < children.size { children.last() } else { none },
