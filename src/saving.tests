@@ -284,3 +284,18 @@ test "an attempt goes back after each of two crashes in one millisecond, and wor
   expect lines.count(line => line == "20 ms office takes c back to its last save") == 2
   expect lines.has("220 ms office finishes c") and lines.has("assembly r13 quiet by c")
 }
+
+test "an orphan's save doesn't blame a crash for edits that an abort undid" {
+  lines = printed("""
+    change c on office
+      try outer on gears
+        try inner on housings
+          edit case ribbed
+        work 30
+        save
+    crash office at 10 for 10
+    isolate gears at 15 for 10
+    """)
+  expect lines.has("21 ms housings aborts") and lines.has("c/outer on gears at 61 ms")
+  expect saves(lines).is_empty() and not lines.any(line => line.contains("lost when"))
+}
