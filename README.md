@@ -56,6 +56,7 @@ comment. Times are simulated milliseconds.
 | `change NAME on VAULT` | The top of the tree, with its steps below it. That vault coordinates the commit. |
 | `edit PART DESIGN` | Makes the next revision of a part in the vault that this step runs on. |
 | `work MS` | Takes some time. |
+| `save` | Puts on disk this subtransaction's edits so far, and those handed up to it. It can go back to here. |
 | `reject REASON` | Fails this subtransaction. |
 | `try NAME on VAULT` | Runs a child, whose steps are below it, and takes over its edits. If the child fails and has no alternative, its parent fails. |
 | `or NAME on VAULT` | An alternative to the child above. One with no steps makes that child optional. |
@@ -63,11 +64,21 @@ comment. Times are simulated milliseconds.
 | `isolate VAULT at MS for MS` | The vault keeps running, but off the network. |
 
 ## The rules that a node follows
-- **Edits** stay in their vault's memory until the vote. A child that succeeds hands the list of its
-  edits up to its parent (src/vault.stet, src/worker.stet).
+- **Edits** stay in their vault's memory until a save or the vote. A child that succeeds hands the
+  list of its edits up to its parent (src/vault.stet, src/worker.stet).
 - **Retries.** A parent keeps asking after its child. If the child was lost in a crash or goes
   silent, the parent cancels it and tries again, as `name#2`. After a rejection, or the last try, it
   calls the next alternative.
+- **Saves.** A `save` asks each vault that holds one of its edits, and no other, and waits until all
+  have confirmed. Saved edits outlast crashes, but are still undone if their branch fails or the
+  change aborts. If its first save finds that a crash has erased an edit, the subtransaction fails
+  as lost (src/saving.stet).
+- **Going back.** A subtransaction goes back to its last complete save when its vault restarts after
+  a crash, or when a later save finds an edit erased. Its own later edits are undone, and each child
+  that it has called since is canceled, whatever that child saved. It then takes those steps again
+  as the same try. Its children continue their numbering, with their full `--tries`, and
+  alternatives begin from the first. The change itself goes back too, but nothing that has ended
+  does.
 - **Orphans.** Every packet carries the canceled branches that its sender knows of. The receiver
   first stops their work and undoes their edits (src/node.stet).
 - **The commit** has three rounds. Every vault is swept of orphans and closed to work. Then each is
@@ -82,24 +93,37 @@ whenever packets, timers and crashes come. These proofs follow a history of ever
   every ancestor succeeded, and none of them ever failed or was canceled by its parent. Nothing else
   changes a permanent revision (`Outcome.keeps_only_successes` in src/simulation.stet).
   "Succeeded" is what its own vault logged. That it took the plan's steps first is only tested.
+  This holds for saved edits too, and a child that's undone by going back counts as canceled.
+- When a save is complete, every edit on the subtransaction's list has been put on disk by the vault
+  that holds it (`Worker.complete_save`). It stays there through any crashes, until its branch fails
+  or is canceled, or the vault votes or aborts (`Worker.keeps_saved_edits`). That the list misses no
+  edit, and that no other edit is saved, is only tested.
 - Work that isn't an orphan never edits a vault that still holds an edit of a failed branch,
   wherever that branch failed (`Worker.revise`, src/news.stet). What an orphan sees is only tested.
 - A vault cancels only a branch that has failed or that its parent gave up on, and leaves its other
-  edits as they were (`Worker.cancel`). A crash still loses them, as NOTES.md says. That the parent
-  had cause to give up is only tested.
+  edits as they were (`Worker.cancel`). A crash still loses the unsaved ones, as NOTES.md says. That
+  the parent had cause to give up is only tested.
+- Going back cuts a subtransaction's list of edits to its size at the save, and cancels every child
+  that has handed one up since, so those edits can't become permanent. Its vault loses its own
+  unsaved edits and its later children's, and no others (`Worker.go_back`). That it goes back when
+  it should, and that its own undone edits never come back, is only tested.
 
 Proved of one vault or machine:
 - When a vault cancels a branch, each part shows the revision that it had before the branch's edits,
   if nothing else edited it meanwhile (src/restoration.stet).
+- If only a subtransaction and its later children have edited a vault since its save, and none of
+  its own later edits was saved, undoing them leaves just the edits that were there at the save.
+  After a crash, that's less the unsaved ones (src/restoration.stet).
 - A vault neither runs work nor holds a tentative edit for a branch that it knows has failed, and
   runs nothing once it's swept.
 - A vault votes yes only if it holds exactly the edits that it's asked about, and a crash erases the
-  edits that it hasn't voted on. So one that lacks a needed edit votes no. That the right list
-  reaches it, and that its vote reaches the coordinator unchanged, is only tested.
+  edits that it has neither saved nor voted on. So one that lacks a needed edit votes no. That the
+  right list reaches it, and that its vote reaches the coordinator unchanged, is only tested.
 - A vault's permanent revisions change only when it commits, and then to the edits it voted for.
-- A crash erases what was running and what had finished, but not which attempts were started. No
-  packet reaches a machine that's down, and no timer that's marked as older than its last crash
-  rings. That timers are marked rightly, and that crashes come when the plan says, is only tested.
+- A crash erases what had finished, and what was running with no complete save, but not which
+  attempts were started. No packet reaches a machine that's down, and no timer that's marked as
+  older than its last crash rings. That timers are marked rightly, and that crashes come when the
+  plan says, is only tested.
 
 Proved of the real vault and coordinator rules, with any number of vaults, under any crashes and any
 lost, late or repeated messages (src/agreement.stet). Here the code that routes the messages is only
@@ -109,11 +133,14 @@ tested.
 - No vault is asked to vote while any still takes work.
 
 None of that says that a change ever commits, or that a run ends or never panics. The following is
-only tested, on thousands of random trees, faults and timeouts. Each run is compared with a
-one-machine model (src/model.tests), and its packets and timers are watched (src/observer.tests).
+only tested, on thousands of random trees, saves, faults and timeouts. Each run is compared with a
+one-machine model (src/model.tests), and its packets, timers and saves are watched
+(src/observer.tests, src/ledger.tests).
 - A change that should commit does, with all of its edits, after the right retries and alternatives.
 - Every edit builds on just the revisions that the model has, less any that a crash erased. When a
   vault votes, it holds no orphan's edit.
+- A save asks just the vaults that hold its edits, and is complete as soon as all have confirmed. An
+  attempt goes back just when the rules say, and lists the children that it undid in order.
 - A vault reports just what became of an attempt, which is "lost" exactly when a crash erased it.
   Every "no answer" follows a whole timeout of unanswered questions, which an outage or the network
   explains.
@@ -124,16 +151,19 @@ one-machine model (src/model.tests), and its packets and timers are watched (src
 The plan reader, the network and the report are tested by examples.
 
 ## Size
-100,000 subtransactions in a row take about a second, as do 3,000 failed branches, or a tree that's
-1,000 deep, which needs 90 MB. Some shapes grow faster than the plan does:
+100,000 subtransactions in a row take about a second, even with a save after each, as do 3,000
+failed branches, or a tree that's 1,000 deep, which needs 90 MB. Some shapes grow faster than the
+plan does:
 
 | Time grows with | For example |
 |-|-|
-| the square of the failed branches, retries included | 10,000 take 10 s |
+| the square of the failed branches, retries and undone children included | 10,000 take 10 s |
 | the square of the parts edited in one vault | 100,000 take 30 s |
 | the square of the vaults | 50,000 take 30 s |
 | isolations times packets | 50,000 isolations, with as many subtransactions, take 5 s |
+| crashes times saved edits | 1,000 crashes among 100,000 saves take 14 s |
 | the cube of the depth, and memory with its square | 2,000 levels take 10 s and 360 MB |
+| the cube of the depth, more steeply if every level saves | 1,000 levels take 7 s |
 | the fourth power of the depth, if every level fails | 500 levels take 4 s |
 
 Every question that a waiting parent asks is simulated. One parent's wait costs about a second per
