@@ -1,17 +1,13 @@
 # Notes
 
 ## Open questions
-These are the readings that the program takes of `save`, for the owner to confirm.
-
-- **Does a save wait for a vault whose edits were all saved earlier?** Taken as yes. It asks every
-  vault that holds any of its edits, so one that's away delays it even with nothing new to save.
-- **Has a child "already failed" if its parent hadn't heard?** Taken as no, since the report gives
-  failures as the parent saw them. It's listed as undone.
-- **If a parent and its descendant have both saved, and their one vault crashes, do both go back?**
-  Taken as no. The parent goes back first and cancels the descendant, which never runs again, and so
-  isn't listed as an orphan.
-- **Should the message for an unknown step offer `save`?** Taken as no, since a plan without `save`
-  has to print exactly what it did before.
+- **Should a vault that has voted yes give up at the deadline?** The ticket says that each vault
+  does, but that would break rule 2. The change may have been decided just before the deadline, and
+  be permanent on other vaults, and a vault that hasn't heard can't tell. So it's taken as no: the
+  vault keeps the edits that it voted for until it hears the decision, and then commits or aborts,
+  however late that is. Only the change's own vault, which knows the decision, gives up after a yes.
+  So a vault can still be left waiting, but only by an outage that cuts it off from the decision
+  after its vote.
 
 ## Rules that must always hold
 1. Saved or not, an edit becomes permanent only if its subtransaction and every ancestor succeeded.
@@ -21,11 +17,15 @@ These are the readings that the program takes of `save`, for the owner to confir
 4. A vault that lost needed tentative work in a crash votes no.
 5. Every orphan is stopped, and its edits are undone, before any vault votes.
 6. Once the faults are over, every vault learns the outcome. A change is aborted only if it failed,
-   its own vault crashed before deciding and it couldn't go back to a save, or needed work was lost.
+   its own vault crashed before deciding and it couldn't go back to a save, needed work was lost, or
+   it was undecided at the deadline.
 7. No crash loses an edit once its save is complete. A save puts no other edits on disk than the
    subtransaction's own and those handed up to it.
 8. Going back restores exactly the revisions seen at the save, less any unsaved edit that a crash
    erased. Nothing that it undid ever becomes permanent.
+9. No work starts or goes on after the deadline.
+10. A change that's undecided at the deadline never commits.
+11. A deadline that falls after every vault has the outcome changes nothing that's printed.
 
 ## Other rules that a user would notice
 - Siblings run in order, and there's one change in a run. Only orphans run beside the live work.
@@ -39,12 +39,18 @@ These are the readings that the program takes of `save`, for the owner to confir
   permanent revisions, with any saved edits on top.
 - A crash that loses only a failed branch's edits doesn't cause a no.
 - If the change's own vault crashes before it has decided, the change aborts when that vault
-  restarts, unless it has a complete save and hasn't ended. A vault that has voted yes waits for the
-  decision, however long that takes.
+  restarts, unless it has a complete save and hasn't ended. If that restart is at or after the
+  deadline, it aborts even with a save, and the reason is the deadline.
+- In the trace, the change's own vault `decides to abort` just after it `gives up at the deadline`.
+  As in any abort, the edits that a vault drops get no `undoes` lines.
 - A save that needs no vault but its own takes no time. Any other asks again as often as a waiting
   parent does, and acts on the first report of a loss without waiting for the other vaults.
+- A save waits for every vault that holds any of its edits, even if they were all saved before.
+- A child that failed before its parent had heard is listed as undone if the parent goes back.
+- If a parent and its descendant have both saved, and their one vault crashes, only the parent goes
+  back. It cancels the descendant, which isn't listed as an orphan.
 - A subtransaction with a save goes back even if the same crash erased its parent, or aborted the
-  change. It's then stopped as an orphan.
+  change. It's then stopped as an orphan. Nothing goes back once the deadline has passed.
 - An attempt that's still running after its parent timed out on it counts as an orphan too.
   "Orphans stopped" leaves out one that had already finished, or had crashed and not gone back,
   whose edits go all the same.
@@ -55,9 +61,9 @@ These are the readings that the program takes of `save`, for the owner to confir
 - If a child's vault crashes after the child has ended, but before its parent has heard, the child
   is retried as lost, even if it had saved. But a result that was already on its way still counts if
   it arrives first, and then the crash is one that came after the parent had heard.
-- Within one millisecond, the change begins first, then come crashes and restarts in the plan's
-  order, and then packets and timers. So a change whose own vault crashes at 0 begins, and aborts
-  unless it has saved by then.
+- Within one millisecond, the change's beginning or the deadline comes first, then crashes and
+  restarts in the plan's order, and then packets and timers. So a change whose own vault crashes at
+  0 begins, and aborts unless it has saved by then.
 - Every outage ends and `--loss` is at most 99, so every run ends. Times and starting revisions go
   from 0 to 4294967295.
 - A vault's packets to itself are never delayed, lost or repeated.
