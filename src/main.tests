@@ -343,6 +343,25 @@ test "nothing may follow `save`" with scenarios {
   })
 }
 
+test "the message for an unknown step offers `save`" with scenarios {
+  input = """
+    vault office
+      part assembly r12 gearbox
+    vault gears
+      part pinion r3 spur
+
+    change quiet on office
+      sav
+
+    """
+  with_tool(() => {
+    expect run_command("", input: input) == refusal(
+      "line 7: expected `edit PART DESIGN`, `work MS`, `save`, `reject REASON`, "
+        + "`try NAME on VAULT` or `or NAME on VAULT`"
+    )
+  })
+}
+
 test "a later save that finds an edit erased goes back, and alternatives begin again"
     with scenarios {
   input = """

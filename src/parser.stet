@@ -141,8 +141,8 @@ fn Parser.read_step(edit self, task: Size, words: [Str]) -> Owner? {
       fail Problem { message: "`or` has to follow a `try` or another `or`" }
     }
     else => fail Problem {
-      message: "expected `edit PART DESIGN`, `work MS`, `reject REASON`, `try NAME on VAULT` or "
-        + "`or NAME on VAULT`",
+      message: "expected `edit PART DESIGN`, `work MS`, `save`, `reject REASON`, "
+        + "`try NAME on VAULT` or `or NAME on VAULT`",
     }
   }
 
