@@ -39,8 +39,8 @@ pub type Cluster {
 // Where a vault can be in each of the coordinator's phases.
 spec fn keeps_step(phase: Phase, has_answered: Bool, id: Size, stage: Stage) -> Bool {
   match phase {
-    :working => stage is :open
-    :sweeping(_) => stage is :swept or (stage is :open and not has_answered)
+    :working => stage is :open | :aborted
+    :sweeping(_) => stage is :swept | :aborted or (stage is :open and not has_answered)
     :voting(surviving) => match stage {
       :prepared(edits) => is_share(edits, surviving, id)
       :swept | :aborted => not has_answered
@@ -128,6 +128,17 @@ pub fn Cluster.crash_vault(edit self, id: Size, has_save_points: Bool) {
 }
 
 pub fn Cluster.restart_coordinator(edit self) { @coordinator.restart() }
+
+// A vault that's down meets the deadline late, so this allows each to meet it at any time.
+pub fn Cluster.pass_deadline_at_vault(edit self, id: Size, is_home: Bool) {
+  require id < @vaults.size
+
+  if @vaults[id].gives_up_at_deadline(knows_of_abort: is_home and @coordinator.has_aborted()) {
+    _ = @vaults[id].answer(:abort)
+  }
+}
+
+pub fn Cluster.pass_deadline_at_coordinator(edit self) { @coordinator.pass_deadline() }
 
 pub fn Cluster.succeed(edit self, surviving: [Edit]) {
   require @coordinator.phase is :working

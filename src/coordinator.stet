@@ -4,7 +4,7 @@ import ./attempts { Edit }
 import ./vault { Reply, Request }
 
 pub type Decision = commit(List<Edit>) | abort(AbortReason)
-pub type AbortReason = change_failed | coordinator_crashed | voted_no(vault: Size)
+pub type AbortReason = change_failed | coordinator_crashed | voted_no(vault: Size) | deadline_passed
 
 // Only a decision is on disk.
 pub type Phase =
@@ -33,6 +33,21 @@ pub fn Coordinator.give_up(edit self) {
   require @phase is :working
 
   @begin(:decided(:abort(:change_failed)))
+}
+
+pub fn Coordinator.has_decided(self) -> Bool { @phase is :decided(_) }
+
+pub fn Coordinator.has_aborted(self) -> Bool { @phase is :decided(:abort(_)) }
+
+// An undecided change aborts at the deadline, however many votes are in. A decision stands.
+pub fn Coordinator.pass_deadline(edit self) {
+  claim if old @phase is :decided(_) {
+    identical(self, old self)
+  } else {
+    @phase is :decided(:abort(:deadline_passed))
+  }
+
+  if not @has_decided() { @begin(:decided(:abort(:deadline_passed))) }
 }
 
 // What to send to a vault, again and again until it answers.

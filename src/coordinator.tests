@@ -56,3 +56,21 @@ test "a coordinator that crashes before it decides aborts, and late votes don't 
   for vault in 0..2 { _ = coordinator.hear(vault, :yes) }
   expect coordinator.phase == :decided(:abort(:coordinator_crashed))
 }
+
+test "the deadline aborts an undecided change, and the last vote comes too late" {
+  var coordinator = voting()
+  _ = coordinator.hear(0, :yes)
+  coordinator.pass_deadline()
+  expect not coordinator.hear(1, each(:yes, :no))
+  expect coordinator.phase == :decided(:abort(:deadline_passed))
+  expect coordinator.requests() == [:abort, :abort]
+}
+
+test "the deadline leaves a decision as it was" {
+  var coordinator = voting()
+  _ = coordinator.hear(0, :yes)
+  expect coordinator.hear(1, each(:yes, :no))
+  decided = copy coordinator.phase
+  coordinator.pass_deadline()
+  expect coordinator.phase == decided
+}

@@ -321,6 +321,7 @@ fn Trial.check_against_model(self) {
     :abort(:coordinator_crashed) => expect home_crashed
     :abort(:change_failed) => expect not succeeded and not home_crashed
     :abort(:voted_no(vault)) => expect succeeded and not home_crashed and losers.has(vault)
+    :abort(:deadline_passed) => panic("a trial has no deadline")
   }
 
   original = Version { number: 0, design: "original" }
@@ -464,6 +465,7 @@ test "the trials reach every ending and fault, and commits that follow orphans" 
       :abort(:change_failed) => "failed"
       :abort(:coordinator_crashed) => "crashed"
       :abort(:voted_no(_)) => "voted no"
+      :abort(:deadline_passed) => panic("a trial has no deadline")
     })
   }
 

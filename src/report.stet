@@ -65,6 +65,7 @@ fn verdict(plan: Plan, decision: Decision) -> Text {
       "aborted: {plan.vaults[plan.home()].name} crashed before it had decided"
     :abort(:voted_no(vault)) =>
       "aborted: {plan.vaults[vault].name} lost tentative work in a crash, and voted no"
+    :abort(:deadline_passed) => "aborted: the deadline passed"
   }
 }
 

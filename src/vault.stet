@@ -157,6 +157,16 @@ pub fn Vault.crash(edit self, has_save_points: Bool = false) {
   if @saved.is_empty() and not has_save_points { @canceled.clear() }
 }
 
+// Whether the deadline makes this vault abort without being asked to. Once it has voted yes, the
+// others may have committed, so it has to know that the decision was to abort.
+pub fn Vault.gives_up_at_deadline(self, knows_of_abort: Bool) -> Bool {
+  match @stage {
+    :open | :swept => true
+    :prepared(_) => knows_of_abort
+    :committed(_) | :aborted => false
+  }
+}
+
 // Whether a coordinator that follows the rules could have sent this request by now.
 pub fn Vault.expects(self, request: Request) -> Bool {
   match request {

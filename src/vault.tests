@@ -140,3 +140,17 @@ test "retracting undoes an attempt's own unsaved edits, and nobody else's" {
   expect vault.retract(helical()) == [later]
   expect vault.tentative == [parents, saved]
 }
+
+test "a vault gives up at the deadline until its yes, and then only if it knows of an abort" {
+  var vault = gears()
+  expect vault.gives_up_at_deadline(knows_of_abort: false)
+  _ = vault.answer(:sweep)
+  expect vault.gives_up_at_deadline(knows_of_abort: false)
+
+  expect vault.answer(:prepare([])) == :yes
+  expect not vault.gives_up_at_deadline(knows_of_abort: false)
+  expect vault.gives_up_at_deadline(knows_of_abort: true)
+
+  _ = vault.answer(each(:commit, :abort))
+  expect not vault.gives_up_at_deadline(knows_of_abort: each(false, true))
+}
