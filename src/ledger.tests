@@ -163,6 +163,12 @@ fn Ledger.see_event(edit self, event: Event, vault: Size) {
     :crashed => @see_crash(vault)
     :restarted => _ = @down.swap_remove(vault)
     :swept | :decided(_) => _ = @failed.add(Attempt.root())
+    :deadline_passed => {
+      @failed.add(Attempt.root())
+      if vault == @plan.home() { @running.swap_remove(Attempt.root()) }
+      stopped = @interrupted.filter(each => @host_of(each) == vault)
+      @interrupted.retain(each => not stopped.has(each))
+    }
     :voted_yes | :voted_no | :committed | :aborted => {
       @held.retain(made => made.vault != vault)
       @on_disk.retain(made => made.vault != vault)

@@ -6,7 +6,7 @@ import ./network { Conditions, Delay, LossPercent, Percent }
 import ./parser
 import ./report
 import ./simulation
-import ./worker { Patience, Timeout, Tries }
+import ./worker { Deadline, Patience, Timeout, Tries }
 
 // Simulates a tree of nested transactions across vaults, and prints the surviving edits and the
 // part revisions. Exits with 0 if the change commits, and with 1 if it aborts.
@@ -18,10 +18,11 @@ data Options {
   duplicates: Percent = 0,  // the percentage of packets that are sent twice
   timeout: Timeout = 200,   // how many milliseconds a parent waits on a silent vault
   tries: Tries = 3,         // how often to try a subtransaction that crashes or goes silent
+  deadline: Deadline?,      // the vaults give up this many milliseconds after the start
   trace: Bool,              // first print what each vault did, in order
 }
 
-Options is cli.Cli { file as "PLAN" }
+Options is cli.Cli { file as "PLAN", deadline as "--deadline MS" }
 
 table Exit    | code: u8 {
   committed   | 0
@@ -57,7 +58,7 @@ fn main() -> u8 {
     duplicates: options.duplicates,
   }
 
-  patience = Patience { timeout: options.timeout, tries: options.tries }
+  patience = Patience { timeout: options.timeout, tries: options.tries, deadline: options.deadline }
   outcome = simulation.run(plan, conditions, patience)
   io.with_stdout(add => {
     if options.trace { add(report.timeline(plan, outcome) + "\n") }

@@ -548,3 +548,160 @@ test "a child that goes back after its parent gave up is an orphan" with scenari
     expect run_command("--delay 1 --tries 1", input: input) == CommandResult { stdout }
   })
 }
+
+const office_and_gears = """
+  vault office
+    part assembly r12 gearbox
+  vault gears
+    part pinion r3 spur
+
+
+  """
+
+const brief_change = """
+  change quiet on office
+    try helical on gears
+      edit pinion helical
+      work 299
+    edit assembly quiet gearbox
+
+  """
+
+// What's printed when the change on those two vaults aborts.
+fn abort_of_quiet(
+  reason: Str = "the deadline passed",
+  failures: [Str] = [],
+  orphans: [Str] = [],
+) -> CommandResult {
+  stdout = "quiet aborted: {reason}\n\n"
+    + "Failed attempts:{listed(failures)}\n\n"
+    + "Orphans stopped:{listed(orphans)}\n\n"
+    + "Surviving edits: none\n\n"
+    + "Part revisions:\n  office  assembly  r12  gearbox\n  gears   pinion    r3   spur\n"
+  CommandResult { exit_code: 1, stdout }
+}
+
+fn listed(rows: [Str]) -> Text {
+  if rows.is_empty() { " none" } else { rows.map(row => "\n  {row}").join("") }
+}
+
+test "a change that's done before the deadline commits" with scenarios {
+  stdout = """
+    quiet committed
+
+    Failed attempts: none
+
+    Orphans stopped: none
+
+    Surviving edits:
+      pinion    r4   helical        by quiet/helical
+      assembly  r13  quiet gearbox  by quiet
+
+    Part revisions:
+      office  assembly  r12 -> r13  quiet gearbox
+      gears   pinion    r3 -> r4    helical
+
+    """
+  with_tool(() => {
+    options = "--delay 1 --deadline {each("1000", "4294967295")}"
+    expect run_command(options, input: office_and_gears + brief_change) == CommandResult { stdout }
+  })
+}
+
+test "the deadline stops work that would end in its millisecond" with scenarios {
+  timeline = """
+      0 ms  office  starts quiet
+      1 ms  gears   starts quiet/helical
+      1 ms  gears   makes pinion r4: helical
+    300 ms  office  gives up at the deadline
+    300 ms  office  decides to abort
+    300 ms  office  aborts
+    300 ms  gears   gives up at the deadline
+    300 ms  gears   stops the orphan quiet/helical
+    300 ms  gears   aborts
+    """
+  input = office_and_gears + brief_change
+  expected = abort_of_quiet(orphans: ["quiet/helical  on gears at 300 ms"])
+  with_tool(() => {
+    expect run_command("--delay 1 --deadline 300", input: input) == expected
+    expect run_command("--delay 1 --deadline 300 --trace", input: input).stdout
+      == "{timeline}\n\n{expected.stdout}"
+  })
+}
+
+test "no outage holds up the deadline, and nothing goes back to a save after it" with scenarios {
+  change = """
+    change quiet on office
+      try helical on gears
+        edit pinion helical
+        save
+        work 2000
+      edit assembly quiet gearbox
+
+
+    """
+  stopped = abort_of_quiet(orphans: ["quiet/helical  on gears at 300 ms"])
+  (outage, timeout, expected) = each(
+    ("isolate gears at 100 for 5000", " --timeout 10000", copy stopped),
+    ("crash gears at 100 for 400", " --timeout 10000", abort_of_quiet()),
+    ("crash office at 100 for 86400000", "", copy stopped),
+  )
+
+  input = office_and_gears + change + "{outage}\n"
+  with_tool(() => {
+    expect run_command("--delay 1 --deadline 300{timeout}", input: input) == expected
+  })
+}
+
+test "a change that has finished, but can't be voted on, aborts at the deadline" with scenarios {
+  input = office_and_gears + """
+    change quiet on office
+      try helical on gears
+        edit pinion helical
+        reject too much axial load
+      or herringbone on gears
+        edit pinion herringbone
+      edit assembly quiet gearbox
+
+    vault archive
+    crash archive at 0 for 60000
+
+    """
+  with_tool(() => {
+    expect run_command("--delay 1 --deadline 300", input: input)
+      == abort_of_quiet(failures: ["quiet/helical  rejected: too much axial load"])
+  })
+}
+
+test "an abort before the deadline keeps its reason" with scenarios {
+  input = office_and_gears + """
+    change quiet on office
+      try helical on gears
+        edit pinion helical
+        work 2000
+      edit assembly quiet gearbox
+
+    isolate gears at 100 for 5000
+
+    """
+  expected = abort_of_quiet(
+    reason: "the change failed",
+    failures: [
+      "quiet/helical  no answer from gears",
+      "quiet          a child failed, and had no alternative left",
+    ],
+    orphans: ["quiet/helical  on gears at 1000 ms"],
+  )
+
+  with_tool(() => {
+    expect run_command("--delay 1 --deadline 1000 --tries 1", input: input) == expected
+  })
+}
+
+test "a deadline is from 1 to 4294967295" with scenarios {
+  with_tool(() => {
+    expect run_command("gearbox --deadline 1").exit_code == 1
+    expect run_command("gearbox --deadline {each("0", "-1", "4294967296")}")
+      == refusal("--deadline must be 1 to 4294967295 (see --help)")
+  })
+}

@@ -108,21 +108,54 @@ pub fn Node.crash(edit self, edit out: Outbox) {
   out.note(:crashed)
 }
 
-pub fn Node.restart(edit self, edit out: Outbox) {
+pub fn Node.restart(edit self, is_past_deadline: Bool, edit out: Outbox) {
   proved require @agrees_with(out.history)
 
   claim @has_led(old out.history, out.history)
 
   out.note(:restarted)
+  if is_past_deadline { @give_up(edit out) }  // This leaves nothing to go back to a save.
+
   change_goes_on = @worker.is_running(Attempt.root())
   @worker.restart(edit out)
   if change_goes_on { return }
 
   edit coordinator = @coordinator else return
-  had_decided = coordinator.phase is :decided(_)
+  had_decided = coordinator.has_decided()
   coordinator.restart()
   if not had_decided { @note_decision(edit out) }
   @remind(edit out)
+}
+
+// The deadline comes while the node is up. An abort is announced like any other, since a vault that
+// has voted yes is waiting for it.
+pub fn Node.pass_deadline(edit self, edit out: Outbox) {
+  proved require @agrees_with(out.history)
+
+  claim @has_led(old out.history, out.history)
+
+  phase = copy @coordinator?.phase
+  @give_up(edit out)
+  match phase {
+    some(:working) => @remind(edit out)
+    some(:sweeping(_) | :voting(_)) => _ = @send_requests(edit out)  // A reminder is already due.
+    some(:decided(_)) | none => {}
+  }
+}
+
+// Aborts as much as the deadline lets this node abort by itself. Doing so again changes nothing.
+fn Node.give_up(edit self, edit out: Outbox) {
+  proved require @agrees_with(out.history)
+
+  claim @agrees_with(out.history) and identical(out.history, old out.history)
+
+  was_undecided = @coordinator?.has_decided() == false
+  if edit @coordinator is some(coordinator) { coordinator.pass_deadline() }
+  gives_up = @worker.vault.gives_up_at_deadline(knows_of_abort: @coordinator?.has_aborted() == true)
+
+  if gives_up { out.note(:deadline_passed) }
+  if was_undecided { @note_decision(edit out) }
+  if gives_up { _ = @worker.answer(:abort, edit out) }
 }
 
 // Begins the commit, or the abort, once the top of the change has ended.

@@ -60,6 +60,7 @@ pub type Event =
   | voted_yes
   | voted_no
   | decided(Decision)
+  | deadline_passed  // The vault gives up by itself.
   | committed
   | aborted
   | crashed

@@ -50,6 +50,7 @@ fn describe(plan: Plan, event: Event) -> Text {
     :voted_no => "votes no"
     :decided(:commit(_)) => "decides to commit"
     :decided(:abort(_)) => "decides to abort"
+    :deadline_passed => "gives up at the deadline"
     :committed => "commits"
     :aborted => "aborts"
     :crashed => "crashes"

@@ -39,13 +39,14 @@ pub type Happening =
   | alarm(Timer, boot: Size)  // It rings only if the node hasn't crashed since it was set.
   | crash
   | restart
+  | deadline
 
 // Whether this could happen to the vault, at any time from now on. A timer may ring at any time.
 spec fn Happening.is_possible(self, vault: Size, history: History) -> Bool {
   match self {
     :begin => history.hosts.get(Attempt.root()) == vault
     :arrival(packet) => packet.to == vault and history.backs_packet(packet)
-    :alarm(_, _) | :crash | :restart => true
+    :alarm(_, _) | :crash | :restart | :deadline => true
   }
 }
 
@@ -55,7 +56,12 @@ pub data Scheduled { time: Int, order: Size, vault: Size, happening: Happening }
 fn is_earlier(a: Scheduled, b: Scheduled) -> Bool { (a.time, a.order) < (b.time, b.order) }
 
 // Crashes may overlap, and then the machine is down until the last of them ends.
-data Machine { node: Node, boot: Size = 0, crashes_in_progress: Size = 0 }
+data Machine {
+  node: Node,
+  boot: Size = 0,
+  crashes_in_progress: Size = 0,
+  is_past_deadline: Bool = false,  // Its clock keeps running while it's down.
+}
 
 type Simulation {
   machines: List<Machine>,
@@ -114,6 +120,10 @@ pub fn run_watched(
   }
 
   simulation.schedule(0, plan.home(), :begin)
+  if patience.deadline is some(time) {
+    for vault in 0..plan.vaults.size { simulation.schedule(time, vault, :deadline) }
+  }
+
   for outage in plan.outages.filter(outage => outage.kind is :crash) {
     simulation.schedule(outage.start, outage.vault, :crash)
     simulation.schedule(outage.end(), outage.vault, :restart)
@@ -220,7 +230,11 @@ fn Machine.undergo(edit self, happening: Happening, edit out: Outbox) {
     }
     :restart => {
       @crashes_in_progress -= 1
-      if @crashes_in_progress == 0 { @node.restart(edit out) }
+      if @crashes_in_progress == 0 { @node.restart(@is_past_deadline, edit out) }
+    }
+    :deadline => {
+      @is_past_deadline = true
+      if is_up { @node.pass_deadline(edit out) }
     }
   }
 }

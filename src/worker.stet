@@ -14,9 +14,11 @@ const probes_per_timeout = 5
 
 pub type Tries = u32 where it >= 1
 pub type Timeout = Millis where it >= 1
+pub type Deadline = Int where 1 <= it <= 4294967295
 
-// How long a parent waits on a silent vault, and how often it tries a task that a fault has ended.
-pub data Patience { timeout: Timeout = 200, tries: Tries = 3 }
+// How long a parent waits on a silent vault, how often it tries a task that a fault has ended, and
+// when the vaults give up on the whole change.
+pub data Patience { timeout: Timeout = 200, tries: Tries = 3, deadline: Deadline? = none }
 
 pub fn Patience.resend_interval(self) -> Millis { @timeout.ceil_div(probes_per_timeout) }
 
@@ -185,13 +187,14 @@ fn Worker.record_orphans(edit self, branch: Attempt, edit out: Outbox) {
     invariant every done, status in @finished { @can_back(:status(done, status), out.history) }
 
     if not attempt.is_within(branch) or progress.is_interrupted { continue }
+    if attempt == Attempt.root() { continue }  // The deadline may stop it, but it has no parent.
     out.note(:orphan_stopped(attempt))
     @finished[attempt] = :failed(:refused)
   }
 }
 
 // The coordinator speaks only once the top of the change has ended, so whatever still runs is an
-// orphan.
+// orphan. A vault that gives up at the deadline asks itself to abort.
 pub fn Worker.answer(edit self, request: Request, edit out: Outbox) -> Reply {
   proved require @agrees_with(out.history)
   proved require @can_back(:request(request), out.history)
