@@ -16,8 +16,14 @@ import ./worker { Patience }
 const vault_count = 3
 const parts_per_vault = 2
 
-data Job { name: Text, vault: Int, actions: List<Action> }
-type Action = redesign(part: Text, design: Text) | pause(Int) | keep | refuse | choose(List<Job>)
+pub data Job { name: Text, vault: Int, actions: List<Action> }
+
+pub type Action =
+  | redesign(part: Text, design: Text)
+  | pause(Int)
+  | keep
+  | refuse
+  | choose(List<Job>)
 
 // Every job and every design gets a name of its own.
 type Generator { rng: random.Rng, has_saves: Bool, names: Int = 0 }
@@ -66,9 +72,16 @@ fn Job.text(self, keyword: Str, indent: Str) -> Text {
   text
 }
 
-data Trial { top: Job, plan: Plan, tries: Int, outcome: Outcome, ledger: Ledger }
+pub data Trial {
+  top: Job,
+  plan: Plan,
+  conditions: Conditions,
+  patience: Patience,
+  outcome: Outcome,
+  ledger: Ledger,
+}
 
-fn run_trial(seed: i128, has_faults: Bool, has_saves: Bool) -> Trial {
+pub fn run_trial(seed: i128, has_faults: Bool, has_saves: Bool) -> Trial {
   var generator = Generator { rng: random.new(seed), has_saves }, text = ""
   for vault in 0..vault_count {
     text += "vault v{vault}\n"
@@ -105,13 +118,22 @@ fn run_trial(seed: i128, has_faults: Bool, has_saves: Bool) -> Trial {
   }
 
   plan = parser.parse(text)
-  var observer = Observer.new(plan, conditions, timeout), ledger = Ledger.new(plan)
+  (outcome, ledger) = run_under_watch(plan, conditions, patience)
+  Trial { top, plan, conditions, patience, outcome, ledger }
+}
+
+pub fn run_under_watch(
+  plan: Plan,
+  conditions: Conditions,
+  patience: Patience,
+) -> (Outcome, Ledger) {
+  var observer = Observer.new(plan, conditions, patience.timeout), ledger = Ledger.new(plan)
   outcome = simulation.run_watched(plan, conditions, patience, (turn, effects) => {
     observer.see(turn, effects)
     ledger.see(turn, effects)
   })
 
-  Trial { top, plan, tries: patience.tries, outcome, ledger }
+  (outcome, ledger)
 }
 
 // A crash at a random time seldom falls between an edit and its save. So this rehearses the run,
@@ -250,7 +272,7 @@ fn Trial.model(self) -> Model {
   })
 
   setbacks = Map.of_pairs(@ledger.setbacks.map((attempt, all) => (@label(attempt), copy all)))
-  Model { tries: @tries, faults: @faults(), undone: Set.of(undone), setbacks }
+  Model { tries: @patience.tries, faults: @faults(), undone: Set.of(undone), setbacks }
 }
 
 // A crash doesn't count between the change's first save and its end.
