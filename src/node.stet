@@ -17,6 +17,13 @@ pub type Node {
     identical(@worker.plan, old @worker.plan) and @id() == (old self).id()
   }
 
+  // A decision stands.
+  claim every method {
+    if old @coordinator?.phase is some(:decided(_)) {
+      @coordinator?.phase == old @coordinator?.phase
+    }
+  }
+
 pub spec fn Node.id(self) -> Size { @worker.vault.id }
 
 // All that this node holds is true of the run's history. So what its coordinator calls the
@@ -32,6 +39,29 @@ pub spec fn Node.agrees_with(self, history: History) -> Bool {
 // The history has gone from `before` to `now` by this node's doing alone, and it still agrees.
 pub spec fn Node.has_led(self, before: History, now: History) -> Bool {
   before.leads_to(now, @id()) and @agrees_with(now)
+}
+
+pub spec fn Node.is_undecided(self) -> Bool {
+  @coordinator?.phase is some(:working | :sweeping(_) | :voting(_))
+}
+
+// Its vault has the outcome, or has voted yes and waits for it. If it coordinates, it has decided.
+pub spec fn Node.has_stopped(self) -> Bool {
+  @worker.vault.stage is :prepared(_) | :committed(_) | :aborted and not @is_undecided()
+}
+
+// If it had stopped, it still has, and has done no work since.
+spec fn Node.stays_stopped(self, earlier: Node, before: History, now: History) -> Bool {
+  if earlier.has_stopped() { @has_stopped() and identical(now, before) }
+}
+
+// It has stopped with no more work, and if the change was undecided, the deadline has aborted it.
+spec fn Node.has_met_deadline(self, earlier: Node, before: History, now: History) -> Bool {
+  @has_stopped()
+    and identical(now, before)
+    and if earlier.is_undecided() {
+      @coordinator?.phase is some(:decided(:abort(:deadline_passed)))
+    }
 }
 
 pub fn Node.new(plan: Frozen<Plan>, id: Size, patience: Patience) -> Node {
@@ -50,6 +80,7 @@ pub fn Node.begin_change(edit self, edit out: Outbox) {
   proved require @agrees_with(out.history), out.history.hosts.get(Attempt.root()) == @id()
 
   claim @has_led(old out.history, out.history)
+  claim @stays_stopped(old self, old out.history, out.history)
 
   @worker.run(Attempt.root(), edit out)
 }
@@ -58,6 +89,7 @@ pub fn Node.receive(edit self, packet: Packet, edit out: Outbox) {
   proved require @agrees_with(out.history), out.history.backs_packet(packet), packet.to == @id()
 
   claim @has_led(old out.history, out.history)
+  claim @stays_stopped(old self, old out.history, out.history)
 
   // This comes first, so that the message never meets a failed branch's work.
   for branch in packet.canceled { @worker.cancel(branch, edit out) }
@@ -89,6 +121,7 @@ pub fn Node.wake(edit self, timer: Timer, edit out: Outbox) {
   proved require @agrees_with(out.history)
 
   claim @has_led(old out.history, out.history)
+  claim @stays_stopped(old self, old out.history, out.history)
 
   match timer {
     :resume(attempt) => @worker.resume(attempt, edit out)
@@ -103,6 +136,7 @@ pub fn Node.crash(edit self, edit out: Outbox) {
   proved require @agrees_with(out.history)
 
   claim @has_led(old out.history, out.history) and @worker.has_forgotten_its_work()
+  claim @stays_stopped(old self, old out.history, out.history)
 
   @worker.crash()
   out.note(:crashed)
@@ -112,6 +146,7 @@ pub fn Node.restart(edit self, is_past_deadline: Bool, edit out: Outbox) {
   proved require @agrees_with(out.history)
 
   claim @has_led(old out.history, out.history)
+  claim if is_past_deadline { @has_met_deadline(old self, old out.history, out.history) }
 
   out.note(:restarted)
   if is_past_deadline { @give_up(edit out) }  // This leaves nothing to go back to a save.
@@ -133,6 +168,7 @@ pub fn Node.pass_deadline(edit self, edit out: Outbox) {
   proved require @agrees_with(out.history)
 
   claim @has_led(old out.history, out.history)
+  claim @has_met_deadline(old self, old out.history, out.history)
 
   phase = copy @coordinator?.phase
   @give_up(edit out)
@@ -147,7 +183,14 @@ pub fn Node.pass_deadline(edit self, edit out: Outbox) {
 fn Node.give_up(edit self, edit out: Outbox) {
   proved require @agrees_with(out.history)
 
-  claim @agrees_with(out.history) and identical(out.history, old out.history)
+  claim @agrees_with(out.history) and @has_met_deadline(old self, old out.history, out.history)
+
+  // It aborts unless it has voted yes. It never goes back on a yes while others may commit.
+  claim if old @worker.vault.stage is :open | :swept { @worker.vault.stage is :aborted }
+  claim if old @worker.vault.stage is :prepared(_) | :committed(_)
+      and @coordinator?.phase is not some(:decided(:abort(_))) {
+    identical(@worker, old @worker)
+  }
 
   was_undecided = @coordinator?.has_decided() == false
   if edit @coordinator is some(coordinator) { coordinator.pass_deadline() }
@@ -164,6 +207,7 @@ fn Node.end_work(edit self, status: Status, edit out: Outbox) {
     @worker.can_back(:status(Attempt.root(), status), out.history)
 
   claim @has_led(old out.history, out.history)
+  claim @stays_stopped(old self, old out.history, out.history)
 
   edit coordinator = @coordinator else panic("the change reports to its coordinator")
   if coordinator.phase is not :working { return }

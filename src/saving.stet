@@ -140,6 +140,7 @@ pub fn Worker.store(edit self, attempt: Attempt, edits: [Edit], edit out: Outbox
   }
 
   claim @has_led(old out.history, out.history)
+  claim @is_idle_if_closed(old self, old out.history, out.history)
   claim if result == :saved {
     every made in edits { out.history.written.has(made) }
   }
@@ -155,6 +156,7 @@ pub fn Worker.hear_receipt(edit self, id: SaveId, from: Size, receipt: Receipt, 
   proved require @agrees_with(out.history), out.history.backs_sender(:receipt(id, receipt), from)
 
   claim @has_led(old out.history, out.history)
+  claim @is_idle_if_closed(old self, old out.history, out.history)
 
   edit progress = @running.get(id.attempt) else return
   edit saving = progress.saving else return
@@ -210,6 +212,7 @@ pub fn Worker.restart(edit self, edit out: Outbox) {
   proved require @agrees_with(out.history)
 
   claim @has_led(old out.history, out.history)
+  claim @is_idle_if_closed(old self, old out.history, out.history)
 
   for attempt in @running.keys().sorted_by(attempt => attempt.path.size) {
     invariant @has_led(old out.history, out.history)

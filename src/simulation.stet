@@ -56,12 +56,13 @@ pub data Scheduled { time: Int, order: Size, vault: Size, happening: Happening }
 fn is_earlier(a: Scheduled, b: Scheduled) -> Bool { (a.time, a.order) < (b.time, b.order) }
 
 // Crashes may overlap, and then the machine is down until the last of them ends.
-data Machine {
+type Machine {
   node: Node,
   boot: Size = 0,
   crashes_in_progress: Size = 0,
   is_past_deadline: Bool = false,  // Its clock keeps running while it's down.
 }
+  claim if @is_past_deadline and @crashes_in_progress == 0 { @node.has_stopped() }
 
 type Simulation {
   machines: List<Machine>,
@@ -216,6 +217,23 @@ fn Machine.undergo(edit self, happening: Happening, edit out: Outbox) {
   claim if happening is :crash { @boot > old @boot } else { @boot == old @boot }
   claim if happening is :crash and old @crashes_in_progress == 0 {
     @node.worker.has_forgotten_its_work()
+  }
+
+  // No work starts or goes on after the deadline, even on a machine that was down when it came.
+  claim @is_past_deadline == (old @is_past_deadline or happening is :deadline)
+  claim if @is_past_deadline and @crashes_in_progress == 0 {
+    identical(out.history, old out.history)
+  }
+
+  // A change that's undecided at the deadline never commits. It stays undecided only while its
+  // vault is down, and no decision is ever changed.
+  claim if @is_past_deadline and (old @node).is_undecided() {
+    @node.coordinator?.phase is some(:decided(:abort(:deadline_passed)))
+      or (@node.is_undecided() and @crashes_in_progress > 0)
+  }
+
+  claim if old @node.coordinator?.phase is some(:decided(_)) {
+    @node.coordinator?.phase == old @node.coordinator?.phase
   }
 
   is_up = @crashes_in_progress == 0

@@ -44,6 +44,9 @@ pub type Vault {
   // Whatever undoes an edit takes it off the disk too.
   claim every made in @saved { @tentative.has(made) }
 
+  // Once it has voted or aborted, it holds no tentative edit, saved or not.
+  claim @stage is :open | :swept or @tentative.is_empty()
+
 spec fn are_rising(edits: [Edit]) -> Bool {
   every later in 0..edits.size {
     every earlier in 0..later {
@@ -210,8 +213,9 @@ pub fn Vault.answer(edit self, request: Request) -> Reply {
     }
     :prepare(needed) => {
       if @stage is :swept {
-        @stage = if @tentative == needed { :prepared(needed) } else { :aborted }
+        is_intact = @tentative == needed
         @drop_tentative()
+        @stage = if is_intact { :prepared(needed) } else { :aborted }
       }
 
       if @stage is :aborted { :no } else { :yes }
@@ -225,8 +229,8 @@ pub fn Vault.answer(edit self, request: Request) -> Reply {
       :done
     }
     :abort => {
-      @stage = :aborted
       @drop_tentative()
+      @stage = :aborted
       :done
     }
   }

@@ -124,6 +124,11 @@ pub spec fn Worker.has_led(self, before: History, now: History) -> Bool {
   before.leads_to(now, @vault.id) and @agrees_with(now)
 }
 
+// If its vault was closed to work, nothing has started, edited, saved, called a child or ended.
+spec fn Worker.is_idle_if_closed(self, earlier: Worker, before: History, now: History) -> Bool {
+  earlier.vault.stage is :open or (@vault.stage == earlier.vault.stage and identical(now, before))
+}
+
 // No other vault's work makes a worker wrong.
 pub proof fn Worker.still_agrees(self, before: History, now: History, other: Size) {
   require before.is_sound(), @agrees_with(before), before.leads_to(now, other), other != @vault.id
@@ -155,6 +160,7 @@ pub fn Worker.cancel(edit self, branch: Attempt, edit out: Outbox) {
   proved require @is_truthful(out.history), out.history.has_failed(branch)
 
   claim @is_truthful(out.history) and identical(out.history, old out.history)
+  claim @vault.stage == old @vault.stage
   claim every known: Attempt {
     @vault.canceled.has(known) == (known == branch or (old @vault.canceled).has(known))
   }
@@ -208,6 +214,8 @@ pub fn Worker.answer(edit self, request: Request, edit out: Outbox) -> Reply {
   }
 
   claim if result == :yes { @vault.stage is :prepared(_) | :committed(_) }
+  claim if request is :abort { @vault.stage is :aborted }
+  claim if old @vault.stage is not :open | :swept { @vault.stage is not :open | :swept }
 
   @record_orphans(Attempt.root(), edit out)
   @running.clear()
@@ -236,7 +244,7 @@ pub spec fn Worker.has_forgotten_its_work(self) -> Bool {
 
 pub fn Worker.crash(edit self) {
   claim @has_forgotten_its_work()
-  claim identical(@started, old @started)
+  claim identical(@started, old @started) and @vault.stage == old @vault.stage
   claim every history: History {
     if (old self).agrees_with(history) { @agrees_with(history) }
   }
@@ -254,6 +262,7 @@ pub fn Worker.run(edit self, attempt: Attempt, edit out: Outbox) {
   proved require @agrees_with(out.history), @can_back(:run(attempt), out.history)
 
   claim @has_led(old out.history, out.history)
+  claim @is_idle_if_closed(old self, old out.history, out.history)
 
   status: Status = if @finished.get(attempt) is some(ending) {
     ending
@@ -281,6 +290,7 @@ pub fn Worker.resume(edit self, attempt: Attempt, edit out: Outbox) {
   proved require @agrees_with(out.history)
 
   claim @has_led(old out.history, out.history)
+  claim @is_idle_if_closed(old self, old out.history, out.history)
 
   if not @running.has(attempt) or @running[attempt].is_waiting() { return }
   plan = copy @plan
@@ -336,6 +346,7 @@ pub fn Worker.hear(edit self, child: Attempt, status: Status, edit out: Outbox) 
   proved require @agrees_with(out.history), @can_back(:status(child, status), out.history)
 
   claim @has_led(old out.history, out.history)
+  claim @is_idle_if_closed(old self, old out.history, out.history)
 
   parent = @waiting_for(child) else return
   match status {
@@ -356,6 +367,7 @@ pub fn Worker.probe(edit self, child: Attempt, edit out: Outbox) {
   proved require @agrees_with(out.history)
 
   claim @has_led(old out.history, out.history)
+  claim @is_idle_if_closed(old self, old out.history, out.history)
 
   parent = @waiting_for(child) else return
   edit call = @running[parent].call else panic("the parent is waiting")
