@@ -14,6 +14,14 @@ expect_line() {
   grep -qF -- "$line" out || { echo "expected '$line', but the report ends:"; tail -n 3 out; exit 1; }
 }
 
+# The same for a run that the deadline aborts.
+expect_deadline() {
+  code=0
+  "$PROGRAM" plan "$@" > out || code=$?
+  [ "$code" = 1 ] && grep -qxF 'large aborted: the deadline passed' out ||
+    { echo "expected an abort at the deadline, but got code $code:"; head -n 1 out; exit 1; }
+}
+
 # 100,000 subtransactions in a row.
 { header; awk 'BEGIN { for (i = 1; i <= 100000; i++) print " try t" i " on v1\n  edit p1 d" i }'; } > plan
 expect_line 'r0 -> r100000  d100000'
@@ -47,6 +55,10 @@ expect_line 'r0 -> r2000  d2000' --loss 20 --duplicates 20 --tries 10
 expect_line 'r0 -> r299  d300'
 [ "$(grep -c ' on v0 at ' out)" = 299 ]
 
+# A deadline stops all of that tree's levels at once.
+expect_deadline --deadline 400
+[ "$(grep -c ' at 400 ms$' out)" = 300 ]
+
 # 100,000 subtransactions with a save after each, and crashes of both vaults on the way.
 {
   header
@@ -64,6 +76,10 @@ grep -qF 'undone when its parent went back to a save' out
 } > plan
 expect_line 'r0 -> r100000  d100000' --delay 1
 
+# A deadline drops those saved edits, on a vault that's down when it comes.
+expect_deadline --delay 1 --deadline 500005
+grep -qxF '  v1  p1  r0  old' out
+
 # Going back past 2,000 children that had saved.
 {
   header
@@ -73,3 +89,12 @@ expect_line 'r0 -> r100000  d100000' --delay 1
 } > plan
 expect_line 'r0 -> r2000  d2000'
 [ "$(grep -c 'undone when' out)" = 2000 ]
+
+# The latest deadline, for 10,000 vaults.
+{
+  awk 'BEGIN { for (i = 2; i < 10000; i++) print "vault v" i }'
+  header
+  echo ' work 4294967295'
+} > plan
+expect_deadline --deadline 4294967295 --trace
+[ "$(grep -c 'gives up at the deadline' out)" = 10000 ]
