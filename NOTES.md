@@ -6,8 +6,7 @@
   be permanent on other vaults, and a vault that hasn't heard can't tell. So it's taken as no: the
   vault keeps the edits that it voted for until it hears the decision, and then commits or aborts,
   however late that is. Only the change's own vault, which knows the decision, gives up after a yes.
-  So a vault can still be left waiting, but only by an outage that cuts it off from the decision
-  after its vote.
+  So a vault can still be left waiting all day, if the change's own vault goes down after that yes.
 
 ## Rules that must always hold
 1. Saved or not, an edit becomes permanent only if its subtransaction and every ancestor succeeded.

@@ -9,6 +9,7 @@ any vault may crash. The command prints the surviving edits and the resulting pa
     tmp/main examples/gearbox.plan            # an alternative, a crash, an orphan and a commit
     tmp/main examples/lost-work.plan --trace  # a no vote, step by step
     tmp/main examples/gearbox.plan --loss 30 --duplicates 20 --seed 7
+    tmp/main examples/gearbox.plan --deadline 500  # the vaults give up at 500 ms
 
 `--help` lists the options. The same plan and options always give the same run. The exit code is 0
 for a commit, 1 for an abort, 2 for bad input and 3 if output was lost. A closed pipe, as with
@@ -84,6 +85,12 @@ comment. Times are simulated milliseconds.
 - **The commit** has three rounds. Every vault is swept of orphans and closed to work. Then each is
   sent its share of the surviving edits, and votes yes if that's exactly what it holds. Then the
   decision is announced (src/coordinator.stet).
+- **The deadline.** With `--deadline MS`, each vault that has no outcome by then gives up by itself,
+  even if it's isolated, or else as soon as it restarts. It stops its work, drops its tentative
+  edits, saved or not, and aborts. The subtransactions that it stops are listed as orphans. A change
+  that was undecided is `aborted: the deadline passed`, and an earlier decision stands. **A vault
+  that has voted yes still waits for the decision,** since the others may have committed. The
+  change's own vault knows the decision, so it never has to wait (src/node.stet).
 
 ## What's proved, and what's tested
 Proved of the code that the command runs, routing included, for every plan that it reads and
@@ -124,10 +131,18 @@ Proved of one vault or machine:
   attempts were started. No packet reaches a machine that's down, and no timer that's marked as
   older than its last crash rings. That timers are marked rightly, and that crashes come when the
   plan says, is only tested.
+- Once the deadline has come to a machine, whenever it's up, its vault has voted yes or aborted, and
+  holds no tentative edit. No subtransaction there starts, edits, saves, calls a child or finishes
+  (`Machine.undergo` in src/simulation.stet).
+- If the change is undecided when the deadline comes to its vault, it's aborted for that reason as
+  soon as that vault is up. No decision is ever changed (`Machine.undergo`). That the deadline comes
+  to every machine on time, and first in its millisecond, is only tested.
+- At the deadline, a vault that hasn't voted aborts. One that has voted yes is left as it was, unless
+  it's the change's own and the decision is to abort (`Node.give_up`).
 
-Proved of the real vault and coordinator rules, with any number of vaults, under any crashes and any
-lost, late or repeated messages (src/agreement.stet). Here the code that routes the messages is only
-tested.
+Proved of the real vault and coordinator rules, with any number of vaults, under any crashes, any
+deadline and any lost, late or repeated messages (src/agreement.stet). Here the code that routes the
+messages is only tested.
 - If one vault has committed, every vault has its whole share of the surviving edits on disk, and
   none has aborted.
 - No vault is asked to vote while any still takes work.
@@ -147,6 +162,9 @@ one-machine model (src/model.tests), and its packets, timers and saves are watch
 - A vault does nothing while it's down, and its timers from before a crash never ring. No packet
   leaves or reaches one that's isolated, and work takes the time that the plan gives it.
 - Every vault learns the outcome, and a change aborts only for the reason that's printed.
+- A run with a deadline is the same as one without until then, and to the end if every vault already
+  has the outcome. Each vault then gives up or waits just as the rules say, and lists just the
+  subtransactions that it stopped (src/deadline.tests).
 
 The plan reader, the network and the report are tested by examples.
 
@@ -169,4 +187,5 @@ plan does:
 Every question that a waiting parent asks is simulated. One parent's wait costs about a second per
 simulated day at the default `--timeout`, and ten times that at a tenth of it. Each waiting parent
 and each failed branch adds to that: an hour's wait takes 4 s below 50 parents, or after 1,000
-failures.
+failures. A deadline doesn't end the simulation: the outcome is still announced to a vault that's
+away until it's back, which takes about 20 s for the longest outage.
