@@ -137,8 +137,8 @@ Proved of one vault or machine:
 - If the change is undecided when the deadline comes to its vault, it's aborted for that reason as
   soon as that vault is up. No decision is ever changed (`Machine.undergo`). That the deadline comes
   to every machine on time, and first in its millisecond, is only tested.
-- At the deadline, a vault that hasn't voted aborts. One that has voted yes is left as it was, unless
-  it's the change's own and the decision is to abort (`Node.give_up`).
+- At the deadline, a vault that hasn't voted aborts. One that has voted yes is left as it was,
+  unless it's the change's own and the decision is to abort (`Node.give_up`).
 
 Proved of the real vault and coordinator rules, with any number of vaults, under any crashes, any
 deadline and any lost, late or repeated messages (src/agreement.stet). Here the code that routes the
