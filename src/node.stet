@@ -115,6 +115,10 @@ pub fn Node.receive(edit self, packet: Packet, edit out: Outbox) {
       }
     }
   }
+
+  // This step spares the prover a long search for why the surviving edits are still backed.
+  spec before = old out.history
+  proof before.keeps_what_was_handed_up(out.history, @id())
 }
 
 pub fn Node.wake(edit self, timer: Timer, edit out: Outbox) {
