@@ -93,62 +93,64 @@ comment. Times are simulated milliseconds.
   change's own vault knows the decision, so it never has to wait (src/node.stet).
 
 ## What's proved, and what's tested
-Proved of the code that the command runs, routing included, for every plan that it reads and
-whenever packets, timers and crashes come. These proofs follow a history of every attempt
-(src/history.stet), which takes no memory.
+**Proved of a whole run,** for every plan, and whenever packets, timers and crashes come:
 - An edit becomes permanent, or is handed to the report as surviving, only if its subtransaction and
-  every ancestor succeeded, and none of them ever failed or was canceled by its parent. Nothing else
-  changes a permanent revision (`Outcome.keeps_only_successes` in src/simulation.stet).
-  "Succeeded" is what its own vault logged. That it took the plan's steps first is only tested.
-  This holds for saved edits too, and a child that's undone by going back counts as canceled.
-- When a save is complete, every edit on the subtransaction's list has been put on disk by the vault
-  that holds it (`Worker.complete_save`). It stays there through any crashes, until its branch fails
-  or is canceled, or the vault votes or aborts (`Worker.keeps_saved_edits`). That the list misses no
+  every ancestor succeeded, and none of them ever failed or was canceled. That includes saved edits,
+  and children that going back undid. Nothing else changes a permanent revision
+  (`Outcome.keeps_only_successes`). That a subtransaction takes all of its steps before it succeeds
+  is only tested.
+- When a save is complete, the edits that the subtransaction has collected are on disk in their
+  vaults (`Worker.complete_save`). Each stays there through any crash, until its branch fails or is
+  canceled, or its vault votes or aborts (`Worker.keeps_saved_edits`). That it has collected every
   edit, and that no other edit is saved, is only tested.
-- Work that isn't an orphan never edits a vault that still holds an edit of a failed branch,
-  wherever that branch failed (`Worker.revise`, src/news.stet). What an orphan sees is only tested.
-- A vault cancels only a branch that has failed or that its parent gave up on, and leaves its other
-  edits as they were (`Worker.cancel`). A crash still loses the unsaved ones, as NOTES.md says. That
-  the parent had cause to give up is only tested.
-- Going back cuts a subtransaction's list of edits to its size at the save, and cancels every child
-  that has handed one up since, so those edits can't become permanent. Its vault loses its own
-  unsaved edits and its later children's, and no others (`Worker.go_back`). That it goes back when
-  it should, and that its own undone edits never come back, is only tested.
+- Work never builds on an edit of a failed branch, wherever that branch failed (`Worker.revise`).
+  For an orphan's work, that's only tested.
+- A vault undoes a branch only if it has failed or its parent has canceled it, and leaves its other
+  edits as they were (`Worker.cancel`). That the parent had cause to cancel it is only tested.
+- Going back to a save keeps the edits that the subtransaction had collected by then, and drops the
+  rest. Each child that has handed up an edit since is canceled. Its vault undoes the
+  subtransaction's unsaved edits and those of its later children, and no others (`Worker.go_back`).
+  It's only tested that it goes back when it should, that it goes to its latest save and not an
+  earlier one, and that its own undone edits never come back. So "no crash loses a saved edit" is
+  proved of the disk, but only tested of the change as a whole.
 
-Proved of one vault or machine:
-- When a vault cancels a branch, each part shows the revision that it had before the branch's edits,
-  if nothing else edited it meanwhile (src/restoration.stet).
-- If only a subtransaction and its later children have edited a vault since its save, and none of
-  its own later edits was saved, undoing them leaves just the edits that were there at the save.
-  After a crash, that's less the unsaved ones (src/restoration.stet).
-- A vault neither runs work nor holds a tentative edit for a branch that it knows has failed, and
-  runs nothing once it's swept.
-- A vault votes yes only if it holds exactly the edits that it's asked about, and a crash erases the
-  edits that it has neither saved nor voted on. So one that lacks a needed edit votes no. That the
-  right list reaches it, and that its vote reaches the coordinator unchanged, is only tested.
+**Proved of one vault:**
+- Canceling a branch restores each part to the revision that it had before the branch's edits, if
+  the vault had no other edit and no crash meanwhile (src/restoration.stet).
+- Going back leaves just the edits that were there at the save, less any unsaved ones that a crash
+  erased. This assumes that only the subtransaction and its later children have edited the vault
+  since, and that none of its own later edits was saved (src/restoration.stet).
+- A vault neither runs work nor holds a tentative edit for a branch that it knows has failed. It
+  runs nothing once it has been swept of orphans.
+- A vault votes yes only if it holds exactly the edits that it's asked about. A crash erases those
+  that it has neither saved nor voted for, so one that has lost a needed edit votes no.
 - A vault's permanent revisions change only when it commits, and then to the edits it voted for.
-- A crash erases what had finished, and what was running with no complete save, but not which
-  attempts were started. No packet reaches a machine that's down, and no timer that's marked as
-  older than its last crash rings. That timers are marked rightly, and that crashes come when the
-  plan says, is only tested.
-- Once the deadline has come to a machine, whenever it's up, its vault has voted yes or aborted, and
-  holds no tentative edit. No subtransaction there starts, edits, saves, calls a child or finishes
-  (`Machine.undergo` in src/simulation.stet).
-- If the change is undecided when the deadline comes to its vault, it's aborted for that reason as
-  soon as that vault is up. No decision is ever changed (`Machine.undergo`). That the deadline comes
-  to every machine on time, and first in its millisecond, is only tested.
-- At the deadline, a vault that hasn't voted aborts. One that has voted yes is left as it was,
-  unless it's the change's own and the decision is to abort (`Node.give_up`).
+- A crash makes a vault forget the results of its subtransactions, and erases those that were
+  running with no complete save. It still knows which it had started. No packet reaches it while
+  it's down.
+- From the deadline on, a vault that's up does no work: no subtransaction starts, edits, saves,
+  calls a child or finishes. It has either aborted and dropped its edits, or voted yes
+  (`Machine.undergo`). **After a yes, it may still hold the edits that it voted for,** until it
+  hears the decision.
+- A change that's undecided at the deadline is aborted for that reason, as soon as its own vault is
+  up. No decision is ever changed (`Machine.undergo`).
 
-Proved of the real vault and coordinator rules, with any number of vaults, under any crashes, any
-deadline and any lost, late or repeated messages (src/agreement.stet). Here the code that routes the
-messages is only tested.
+**Proved of the commit's rules,** with any number of vaults, under any crashes, any deadline and any
+lost, late or repeated messages (src/agreement.stet):
 - If one vault has committed, every vault has its whole share of the surviving edits on disk, and
   none has aborted.
 - No vault is asked to vote while any still takes work.
+- The rule for the deadline never has a vault go back on its yes while others may commit.
 
-None of that says that a change ever commits, or that a run ends or never panics. The following is
-only tested, on thousands of random trees, saves, faults and timeouts. Each run is compared with a
+The last two groups are about the real vault and coordinator rules, but the code that connects them
+in a run is only tested. So it isn't proved that a run lands on every vault or on none. These rest
+on tests:
+- Each vault is asked about the right edits, and its vote reaches the coordinator unchanged.
+- No vault gives up before the deadline, and one that has voted yes waits for the decision.
+- Crashes and the deadline come on time and in order, and a crash cancels a vault's timers.
+
+No proof says that a change ever commits, or that a run ends or never panics. **The following is
+only tested,** on thousands of random trees, saves, faults and timeouts. Each run is compared with a
 one-machine model (src/model.tests), and its packets, timers and saves are watched
 (src/observer.tests, src/ledger.tests).
 - A change that should commit does, with all of its edits, after the right retries and alternatives.
