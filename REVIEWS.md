@@ -60,3 +60,66 @@ takes 0.5 s with one edit, or 0.3 s if the isolation begins at 3.
 - Three slips in a scratch copy, which together passed every proof: a later save doesn't replace the
   first as the point to go back to, a vault aborts at the deadline after its yes, and one vault
   gives up on restarting with no deadline. The tests failed on that copy.
+
+## 2027-01-07, a second review, at 1a3bfe9
+One more bug, also of speed. No wrong verdict, edit or revision was found, and no panic. The code is
+as it was at the first review, so that one's bug and questions are still open.
+
+### Bug: a long plan takes minutes if some of its subtransactions fail or are retried
+
+    plan() {
+      printf 'vault office\nvault gears\n  part pinion r3 spur\nchange quiet on office\n'
+      seq -f '  try t%g on gears' 100000 | sed 's/$/\n    edit pinion helical/'
+    }
+    plan | sed '/t[0-9]*0 on/s/$/\n    reject no\n  or other on gears/' | tmp/main
+
+**The right answer** is `quiet committed`, in ten seconds or so. One subtransaction in ten is
+rejected. README.md gives a second for 100,000 subtransactions and 10 s for 10,000 failed branches,
+and each alone does take about that. Its table doesn't say that the two multiply.
+
+**The program** gave that answer after 118 s. A poor network does the same to a plan with no
+`reject`:
+
+| `plan \| tmp/main`, with | Retries | Time |
+|-|-|-|
+| no options | 0 | 0.6 s |
+| `--loss 30 --tries 20` | 3,641 | 34 s |
+| `--delay 150 --tries 20` | 5,895 | 165 s |
+| `--loss 40 --tries 20` | 12,100 | 202 s |
+
+It takes a plan near README.md's largest size to reach minutes, so it matters less than the first
+review's bug.
+
+### For the owner to decide
+1. **Retrying until a vault is back takes minutes or hours, even with a deadline.** README.md says
+   that time grows with the square of the retries, but this small plan is enough to meet that. With
+   `--tries 1000000 --deadline 3600000`, meaning "keep trying for an hour", it aborts rightly after
+   405 s, and lists 17,999 failed attempts. With no deadline, an outage of one hour takes 9 s, two
+   take 40 s and four take 229 s, so a day would take hours. Waiting by `--timeout 86400000` in
+   place of `--tries` is instant.
+
+       vault office
+       vault gears
+         part pinion r3 spur
+       change quiet on office
+         try helical on gears
+           edit pinion helical
+       crash gears at 0 for 86400000
+
+2. **A comment at the end of an `edit` line becomes part of the design.** `edit p x # note` commits
+   the design `x # note`, though `work 5 # note` is refused. README.md offers only whole-line
+   comments, and a design may well hold a `#`.
+
+### What was tried
+- The tickets' promises that old plans print what they did, against builds from before each ticket.
+  150,000 random runs matched the build from before `--deadline`, trace included, and the 43,000 of
+  them with no `save` matched the build from before `save`.
+- Those runs had up to seven rounds of outages aimed at events, many of no length or back to back.
+  In each, every vault got an outcome, and neither `--trace` nor a deadline 1 ms after the last
+  outcome changed the report. Their edits weren't checked against the plan, as the first review's
+  were.
+- Text that looks like something else: `#`, `/` and `#2` in names or designs, a lone CR, no-break
+  spaces, joiners, direction marks, NUL, UTF-16, Latin-1, and other ways to write a number.
+- About 50 large or slow runs, with most rows of README.md's table of sizes, which held, and pairs
+  of its shapes. Also `--delay`, `--timeout` and `work` at their limits, and `--loss 99`.
+- All the cases in examples.jsonl and ticket.jsonl, which pass.
