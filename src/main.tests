@@ -705,3 +705,77 @@ test "a deadline is from 1 to 4294967295" with scenarios {
       == refusal("--deadline must be 1 to 4294967295 (see --help)")
   })
 }
+
+const pinion_only = "vault office\nvault gears\n  part pinion r3 spur\n"
+
+test "a child can't have a name that would pass for another attempt's label" with scenarios {
+  twins = """
+    change quiet on office
+      try helical on gears
+        edit pinion helical 30 deg
+        reject too much axial load
+      or helical on gears
+        edit pinion helical 15 deg
+    """
+  false_retry = """
+    change quiet on office
+      try helical on gears
+        edit pinion helical
+      try helical#2 on gears
+        edit pinion helical, hardened
+    """
+  false_child = """
+    change quiet on office
+      try a on gears
+        try b on gears
+          edit pinion wide
+      try a/b on gears
+        edit pinion narrow
+    """
+  (change, message) = each(
+    (twins, "line 8: quiet already has a child named helical"),
+    (false_retry, "line 7: a child's name can't hold `#` or `/`, but found helical#2"),
+    (false_child, "line 8: a child's name can't hold `#` or `/`, but found a/b"),
+  )
+
+  with_tool(() => {
+    expect run_command("", input: pinion_only + change) == refusal(message)
+  })
+}
+
+test "other names may hold `#` and `/`, and different parents' children may share one"
+    with scenarios {
+  input = """
+    vault office
+    vault gears/2
+      part pinion#1 r3 spur
+    change ECR#1042 on office
+      try helical on gears/2
+        # the same name # under another parent
+        try screw on gears/2
+          edit pinion#1 helical, #10-32 screw
+        reject fails test #4
+      or screw on gears/2
+        try screw on gears/2
+          edit pinion#1 spur, 1/4 in, #10-32 screw
+
+    """
+  stdout = """
+    ECR#1042 committed
+
+    Failed attempts:
+      ECR#1042/helical  rejected: fails test #4
+
+    Orphans stopped: none
+
+    Surviving edits:
+      pinion#1  r4  spur, 1/4 in, #10-32 screw  by ECR#1042/screw/screw
+
+    Part revisions:
+      gears/2  pinion#1  r3 -> r4  spur, 1/4 in, #10-32 screw
+
+    """
+  with_tool(() => {
+    expect run_command("--delay 1", input: input) == CommandResult { stdout }
+  })
+}
