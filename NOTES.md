@@ -25,6 +25,7 @@
 9. No work starts or goes on after the deadline.
 10. A change that's undecided at the deadline never commits.
 11. A deadline that falls after every vault has the outcome changes nothing that's printed.
+12. A label in the report or the trace stands for one attempt only.
 
 ## Other rules that a user would notice
 - Siblings run in order, and there's one change in a run. Only orphans run beside the live work.
@@ -32,7 +33,10 @@
 - An aborted change stays aborted.
 - Each surviving edit raises its part's revision by one, even if the design is the same. An undone
   edit's number is used again.
-- Part names are unique across vaults. Subtransaction names needn't be.
+- Part names are unique across vaults. Children of different parents may share a name, and the
+  names of the change, vaults and parts may hold `#` and `/`.
+- Two siblings' names count as the same if they're printed the same. A report prints each control
+  character as U+FFFD, and leaves out invisible direction marks.
 - Once a parent has heard of a child's success, a crash that loses the child's unsaved edits goes
   unnoticed until a save needs them, or else until the vote. Until then, later work there sees the
   permanent revisions, with any saved edits on top.

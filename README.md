@@ -50,6 +50,9 @@ gives
 Indent with spaces, and declare vaults and parts before using them. A line that starts with `#` is a
 comment. Times are simulated milliseconds.
 
+A child's name can't hold `#` or `/`, or be that of an earlier child of the same parent. So a label
+such as `gearbox/shaft#2/bore`, for the child of the second try at `shaft`, stands for one attempt.
+
 | Line | Meaning |
 |-|-|
 | `vault NAME` | A server. Its parts are indented below it. |

@@ -1,4 +1,5 @@
 // Reads a plan from its text. README.md describes the format.
+import unicode
 import ./attempts { Revision }
 import ./plan { Millis, Outage, OutageKind, Plan, Step, Task, VaultPlan }
 
@@ -10,7 +11,11 @@ type Problem { message: Text }
 data Block { owner: Owner, indent: Size, body_indent: Size? = none }
 type Owner = vault(Size) | task(Size)
 
-type Parser { plan: Plan = Plan {}, blocks: List<Block> = [] }
+type Parser {
+  plan: Plan = Plan {},
+  blocks: List<Block> = [],
+  child_names: Set<(Size, Text)> = Set(),  // Each child's parent, and its name as it's printed.
+}
   claim @plan.is_ordered()
   claim every task in @plan.tasks {
     every step in task.steps {
@@ -127,12 +132,12 @@ fn Parser.read_step(edit self, task: Size, words: [Str]) -> Owner? {
     ["save", ..] => fail Problem { message: "expected nothing after `save`" }
     ["reject", _, ..] => :reject(words[1..].join(" "))
     ["try", name, "on", vault] => {
-      child = @add_task(name, vault)
+      child = @add_child(task, name, vault)
       @plan.tasks[task].steps.push(:call([child]))
       return :task(child)
     }
     ["or", name, "on", vault] => {
-      child = @add_task(name, vault)
+      child = @add_child(task, name, vault)
       if edit @plan.tasks[task].steps.last() is some(:call(alternatives)) {
         alternatives.push(child)
         return :task(child)
@@ -148,6 +153,22 @@ fn Parser.read_step(edit self, task: Size, words: [Str]) -> Owner? {
 
   @plan.tasks[task].steps.push(step)
   none
+}
+
+// A label joins the names down to an attempt with `/`, and numbers a retry with `#`. These rules
+// keep any two attempts from having the same one.
+fn Parser.add_child(edit self, parent: Size, name: Str, vault: Str) -> Size {
+  if name.has('#') or name.has('/') {
+    fail Problem { message: "a child's name can't hold `#` or `/`, but found {name}" }
+  }
+
+  // A report's tables print all control characters alike, and leave out direction marks.
+  printed = unicode.format_table([[name]], [])
+  if not @child_names.add((parent, printed)) {
+    fail Problem { message: "{@plan.tasks[parent].name} already has a child named {name}" }
+  }
+
+  @add_task(name, vault)
 }
 
 fn Parser.add_task(edit self, name: Str, vault: Str) -> Size {

@@ -75,3 +75,12 @@ test "an unknown line is told what may stand there" {
   expect problem("work 1").starts_with("1: expected `vault NAME`")
   expect problem("change c on gears\n  reject").starts_with("2: expected `edit PART DESIGN`")
 }
+
+test "a child's name is its own among its parent's children, on whatever vault" {
+  start = "change c on gears\n  try a on gears\n    try b on gears\n  or d on gears\n  work 1\n"
+  taken = "6: c already has a child named"
+  expect problem(start + "  try a on shafts") == "{taken} a"
+  expect problem(start + "  try d on gears") == "{taken} d"
+  expect problem(start + "  try a\u{200e} on gears") == "{taken} a\u{200e}"
+  expect problem(start + "  try {each("b", "c", "A")} on gears") == "nothing"
+}
