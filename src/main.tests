@@ -779,3 +779,17 @@ test "other names may hold `#` and `/`, and different parents' children may shar
     expect run_command("--delay 1", input: input) == CommandResult { stdout }
   })
 }
+
+test "a comment can't follow a design" with scenarios {
+  change = """
+    change quiet on office
+      # a whole-line comment # is fine
+      try helical on gears
+        edit pinion helical # ask about noise
+
+    """
+  with_tool(() => {
+    expect run_command("", input: pinion_only + change)
+      == refusal("line 7: a comment needs a line of its own, so a lone `#` can't be on this one")
+  })
+}
