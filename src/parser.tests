@@ -84,3 +84,37 @@ test "a child's name is its own among its parent's children, on whatever vault" 
   expect problem(start + "  try a\u{200e} on gears") == "{taken} a\u{200e}"
   expect problem(start + "  try {each("b", "c", "A")} on gears") == "nothing"
 }
+
+const every_kind_of_line: List<Text> = [
+  "vault housings",
+  "  part case r7 cast iron",
+  "change gearbox on gears",
+  "  try quieten on gears",
+  "    edit sun helical, #10-32 screw",
+  "    reject fails test#4 ## twice",
+  "  or keep on gears",
+  "  work 20",
+  "  save",
+  "crash gears at 5 for 10",
+  "isolate gears at 0 for 1",
+]
+
+test "a remark on a line of its own changes no plan, and one on any other line is refused" {
+  at = each(0..every_kind_of_line.size)
+  line = every_kind_of_line[at]
+  remark = each("#", "# ask about noise", "#\t# noise")
+  space = each(" ", "\t", "  ")
+
+  var commented = copy every_kind_of_line
+  commented.insert(at, space + remark)
+  expect parse(vaults + commented.join("\n")) == parse(vaults + every_kind_of_line.join("\n"))
+
+  // The remark may follow any of the line's words.
+  for end in 1..=line.size {
+    if line[end - 1] == ' ' or (end < line.size and line[end] != ' ') { continue }
+    var mixed = copy every_kind_of_line
+    mixed[at] = "{line[..end]}{space}{remark}{line[end..]}"
+    refusal = problem(mixed.join("\r\n"))
+    expect refusal.starts_with("{at + 1}: a comment needs a line of its own")
+  }
+}
