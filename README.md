@@ -47,8 +47,12 @@ gives
       gears     pinion  r3 -> r4  herringbone
       housings  case    r7 -> r8  ribbed
 
-Indent with spaces, and declare vaults and parts before using them. A line that starts with `#` is a
-comment. Times are simulated milliseconds.
+Indent with spaces, and declare vaults and parts before using them. Times are simulated
+milliseconds.
+
+A line that starts with `#` is a comment. A comment needs a line of its own, so any other line with
+a lone `#` among its words is refused. A `#` that's joined to other characters, as in
+`#10-32 screw`, is ordinary text.
 
 A child's name can't hold `#` or `/`, or be that of an earlier child of the same parent. So a label
 such as `gearbox/shaft#2/bore`, for the child of the second try at `shaft`, stands for one attempt.

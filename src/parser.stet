@@ -45,6 +45,12 @@ fn Parser.read_line(edit self, line: Str) {
   }
 
   words = line.words().list()
+  if words.has("#") {
+    fail Problem {
+      message: "a comment needs a line of its own, so a lone `#` can't be on this one",
+    }
+  }
+
   opened = match @owner_at(indent) {
     none => @read_declaration(words)
     some(:vault(vault)) => {
