@@ -1,0 +1,51 @@
+#!/bin/sh
+# Runs plans that have a long wait or many failures through the built program, $PROGRAM. Each has to
+# print just the report in the file `expected`, and soon. None needs more than a second or two.
+set -eu
+
+header() {
+  printf 'vault office\nvault gears\n  part pinion r3 spur\nchange quiet on office\n'
+}
+
+# Runs the file `plan` with the given options.
+expect_report() {
+  expected_code=$1
+  shift
+  code=0
+  timeout 20 "$PROGRAM" plan "$@" > out || code=$?
+  [ "$code" != 124 ] || { echo "$name: stopped after 20 s"; exit 1; }
+  [ "$code" = "$expected_code" ] || { echo "$name: exit code $code"; exit 1; }
+  cmp expected out || { echo "$name: the report is wrong"; exit 1; }
+}
+
+# The report of an abort for this reason, whose failed attempts are on standard input.
+abort_report() {
+  printf 'quiet aborted: %s\n\nFailed attempts:\n' "$1"
+  cat
+  printf '\nOrphans stopped: none\n\nSurviving edits: none\n\n'
+  printf 'Part revisions:\n  gears  pinion  r3  spur\n'
+}
+
+name='a save of 2,000 edits waits for a day'
+{
+  header
+  echo '  try helical on gears'
+  seq -f '    edit pinion d%g' 2000
+  printf '  work 100\n  save\ncrash gears at 50 for 86400000\n'
+} > plan
+echo '  quiet  lost when gears crashed' | abort_report 'the change failed' > expected
+expect_report 1 --delay 1
+
+name='a vote on 1,000 edits waits for a day'
+{
+  header
+  echo '  try helical on gears'
+  seq -f '    edit pinion d%g' 1000
+  echo 'isolate gears at 5 for 86400000'
+} > plan
+{
+  printf 'quiet committed\n\nFailed attempts: none\n\nOrphans stopped: none\n\nSurviving edits:\n'
+  seq 1000 | awk '{ printf "  pinion  r%-4d  d%-4d  by quiet/helical\n", $1 + 3, $1 }'
+  printf '\nPart revisions:\n  gears  pinion  r3 -> r1003  d1000\n'
+} > expected
+expect_report 0 --delay 1
