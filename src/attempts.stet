@@ -35,6 +35,10 @@ pub data Revision { number: Int, design: Text }
 // A new revision of a part, and the attempt that made it.
 pub data Edit { author: Attempt, vault: Size, part: Text, revision: Revision }
 
+// The edits that one vault is asked to save or to vote on. A request is sent again and again while
+// the vault is away, so all of its copies refer to one list.
+pub type Share = Frozen<List<Edit>>
+
 pub spec fn Edit.is_by_any(self, branches: [Attempt]) -> Bool {
   any branch in branches { @author.is_within(branch) }
 }

@@ -1,6 +1,6 @@
 // The rules by which the change's own vault commits it. There are three rounds, and each waits for
 // every vault: the sweep for orphans, the vote, and the announcement of the decision.
-import ./attempts { Edit }
+import ./attempts { Edit, Share }
 import ./vault { Reply, Request }
 
 pub type Decision = commit(List<Edit>) | abort(AbortReason)
@@ -16,7 +16,13 @@ pub type Phase =
 pub type Coordinator {
   pub readonly phase: Phase = :working,
   pub readonly answered: List<Bool>,  // Whether each vault has answered in this round.
+  shares: List<Share> = [],           // What each vault is asked to vote on.
 }
+  claim if @phase is :voting(surviving) {
+    @shares.size == @answered.size and every vault, share in @shares {
+      share.value == surviving.filter(made => made.vault == vault)
+    }
+  }
 
 pub fn Coordinator.new(vault_count: Size) -> Coordinator {
   Coordinator { answered: List.filled(vault_count, false) }
@@ -58,7 +64,7 @@ pub fn Coordinator.request_for(self, vault: Size) -> Request? {
   match @phase {
     :working => none
     :sweeping(_) => :sweep
-    :voting(surviving) => :prepare(surviving.filter(made => made.vault == vault))
+    :voting(_) => :prepare(@shares[vault])
     :decided(:commit(_)) => :commit
     :decided(:abort(_)) => :abort
   }
@@ -101,6 +107,12 @@ pub fn Coordinator.restart(edit self) {
 }
 
 fn Coordinator.begin(edit self, take phase: Phase) {
+  if phase is :voting(surviving) {
+    @shares = List.filled_by(@answered.size, vault => {
+      Frozen.of(surviving.filter(made => made.vault == vault))
+    })
+  }
+
   @phase = phase
   @answered = List.filled(@answered.size, false)
 }

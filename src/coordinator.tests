@@ -25,7 +25,8 @@ test "nobody is asked to vote until every vault is swept" {
   expect not coordinator.hear(1, :swept) and not coordinator.hear(1, :swept)
   expect coordinator.requests() == [:sweep, none]
   expect coordinator.hear(0, :swept)
-  expect coordinator.requests() == [:prepare([]), :prepare([shaft_edit()])]
+  shares: List<List<Edit>> = [[], [shaft_edit()]]
+  expect coordinator.requests() == shares.map(share => some(Request.prepare(Frozen.of(share))))
 }
 
 test "a commit takes a yes from every vault, and neither a repeat nor a late reply is one" {

@@ -1,5 +1,5 @@
 // What nodes say to each other, and what a node asks of the world around it.
-import ./attempts { Attempt, Edit }
+import ./attempts { Attempt, Edit, Share }
 import ./coordinator { Decision }
 import ./plan { Millis }
 import ./vault { Reply, Request }
@@ -16,7 +16,7 @@ pub data Packet {
 pub type Message =
   | run(Attempt)  // Starts the attempt. A repeat only asks how it's doing.
   | status(Attempt, Status)
-  | save(SaveId, List<Edit>)  // The edits that the receiver has yet to save, which may be none.
+  | save(SaveId, Share)  // The edits that the receiver has yet to save, which may be none.
   | receipt(SaveId, Receipt)
   | request(Request)
   | reply(Reply)

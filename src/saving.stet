@@ -3,7 +3,7 @@
 part of worker
 
 // A save that's under way, and what each vault that hasn't confirmed it is asked to save.
-data Saving { number: Int, unconfirmed: Map<Size, List<Edit>> }
+data Saving { number: Int, unconfirmed: Map<Size, Share> }
 
 // An attempt's last complete save. It covers the first `edit_count` edits, which `vaults` hold.
 data SavePoint {
@@ -65,18 +65,18 @@ spec fn Progress.children_since_save(self) -> [Attempt] {
 }
 
 // Each vault that holds any of the attempt's edits, with those that came after the last save.
-fn Progress.shares(self) -> Map<Size, List<Edit>> {
+fn Progress.shares(self) -> Map<Size, Share> {
   proved require @saved_count() <= @edits.size
 
   claim every vault, share in result { is_share(share, @edits[@saved_count()..], vault) }
   claim every made in @edits[@saved_count()..] { result.has(made.vault) }
 
-  var shares = Map<Size, List<Edit>>()
+  var shares = Map<Size, Share>()
   if @last_save is some(point) {
     for vault in point.vaults {
       invariant every _, share in shares { share.is_empty() }
 
-      shares[vault] = []
+      shares[vault] = Frozen.of([])
     }
   }
 
@@ -85,7 +85,7 @@ fn Progress.shares(self) -> Map<Size, List<Edit>> {
     invariant every vault, share in shares { is_share(share, unsaved[..at], vault) }
     invariant every done in unsaved[..at] { shares.has(done.vault) }
 
-    shares.get_or_insert(made.vault, []).push(made)
+    shares.get_or_insert_by(made.vault, () => Frozen.of([])).edit_value(share => share.push(made))
   }
 
   shares

@@ -2,7 +2,7 @@
 //
 // An edit never overwrites anything. It's added to a list, and work sees a part's latest edit. So
 // removing a branch's edits is all that it takes to restore what its parent saw.
-import ./attempts { Attempt, Edit, Revision }
+import ./attempts { Attempt, Edit, Revision, Share }
 
 // How far a vault has come in committing the change.
 pub type Stage =
@@ -15,7 +15,7 @@ pub type Stage =
 // What the coordinator asks. A request may arrive late, or more than once.
 pub type Request =
   | sweep
-  | prepare(needed: List<Edit>)  // The surviving edits that this vault should be holding.
+  | prepare(needed: Share)  // The surviving edits that this vault should be holding.
   | commit
   | abort
 
@@ -187,7 +187,7 @@ pub fn Vault.answer(edit self, request: Request) -> Reply {
 
   // A vault votes yes exactly when it holds the needed edits and no others.
   claim if request is :prepare(needed) and old @stage is :swept {
-    if old @tentative == needed {
+    if old @tentative == needed.value {
       result == :yes and @stage == :prepared(needed)
     } else {
       result == :no and @stage == :aborted
@@ -213,7 +213,7 @@ pub fn Vault.answer(edit self, request: Request) -> Reply {
     }
     :prepare(needed) => {
       if @stage is :swept {
-        is_intact = @tentative == needed
+        is_intact = @tentative == needed.value
         @drop_tentative()
         @stage = if is_intact { :prepared(needed) } else { :aborted }
       }

@@ -37,9 +37,11 @@ test "canceling a branch covers its descendants, but not its siblings or its nex
   expect not vault.is_canceled(root().child(1, 2))
 }
 
+fn prepare(needed: [Edit]) -> Request { :prepare(Frozen.of(copy needed)) }
+
 fn Vault.vote(edit self, needed: [Edit]) -> Reply {
   expect @answer(:sweep) == :swept
-  @answer(:prepare(needed))
+  @answer(prepare(needed))
 }
 
 test "a yes survives a crash, and a commit makes the last edit of each part permanent" {
@@ -49,7 +51,7 @@ test "a yes survives a crash, and a commit makes the last edit of each part perm
   expect vault.permanent == gears().permanent
 
   vault.crash()
-  expect vault.answer(:prepare(needed)) == :yes
+  expect vault.answer(prepare(needed)) == :yes
   expect vault.answer(:commit) == :done
   expect vault.permanent["sun"] == Revision { number: 5, design: "spur" }
   expect vault.permanent["ring"] == Revision { number: 7, design: "iron" }
@@ -61,7 +63,7 @@ test "a vault that lost a needed edit votes no, even if later work is intact" {
   vault.crash()
   kept = vault.revise(spur(), "ring", "spur")
   expect vault.vote([lost, kept]) == :no
-  expect vault.answer(:prepare([lost, kept])) == :no
+  expect vault.answer(prepare([lost, kept])) == :no
 }
 
 test "a vault that lost only a failed branch's edit votes yes" {
@@ -85,7 +87,7 @@ test "late requests change nothing once the outcome is known" {
   _ = vault.answer(outcome)
   settled = copy vault
 
-  _ = vault.answer(each(Request.sweep, Request.prepare(needed), outcome))
+  _ = vault.answer(each(Request.sweep, prepare(needed), outcome))
   expect vault == settled
   expect (vault.permanent == gears().permanent) == (outcome is :abort)
 }
@@ -110,7 +112,7 @@ test "edits that were saved out of order outlast a crash in order, and get a yes
   expect vault.save(needed[1..]) and vault.save(needed)
   expect vault.answer(:sweep) == :swept
   vault.crash()
-  expect vault.answer(:prepare(needed)) == :yes
+  expect vault.answer(prepare(needed)) == :yes
 }
 
 test "a save that finds an edit erased saves nothing" {
@@ -147,7 +149,7 @@ test "a vault gives up at the deadline until its yes, and then only if it knows 
   _ = vault.answer(:sweep)
   expect vault.gives_up_at_deadline(knows_of_abort: false)
 
-  expect vault.answer(:prepare([])) == :yes
+  expect vault.answer(prepare([])) == :yes
   expect not vault.gives_up_at_deadline(knows_of_abort: false)
   expect vault.gives_up_at_deadline(knows_of_abort: true)
 

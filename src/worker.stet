@@ -1,7 +1,7 @@
 // The rules by which a vault runs subtransactions, retries their children and stops orphans.
 part saving
 
-import ./attempts { Attempt, Edit, Try, cancels_add_up, without_branches }
+import ./attempts { Attempt, Edit, Share, Try, cancels_add_up, without_branches }
 import ./history { History, is_child, is_share }
 import ./news { is_orphan, work_has_heard }
 import ./outbox { Outbox }
@@ -210,7 +210,7 @@ pub fn Worker.answer(edit self, request: Request, edit out: Outbox) -> Reply {
   // The vote that goes out is the vault's own. A first yes is for just the edits that it holds, and
   // every yes has edits on disk behind it.
   claim if request is :prepare(needed) and old @vault.stage is :swept {
-    (result == :yes) == (old @vault.tentative == needed)
+    (result == :yes) == (old @vault.tentative == needed.value)
   }
 
   claim if result == :yes { @vault.stage is :prepared(_) | :committed(_) }
