@@ -49,3 +49,23 @@ name='a vote on 1,000 edits waits for a day'
   printf '\nPart revisions:\n  gears  pinion  r3 -> r1003  d1000\n'
 } > expected
 expect_report 0 --delay 1
+
+# The rows for this many tries at `helical` that got no answer.
+silent_tries() {
+  seq "$1" | awk -v width=$((${#1} + 1)) '{
+    printf "  quiet/helical%-" width "s  no answer from gears\n", $1 == 1 ? "" : "#" $1
+  }'
+}
+
+{
+  header
+  printf '  try helical on gears\n    edit pinion helical\ncrash gears at 0 for 86400000\n'
+} > plan
+
+name='trying for five minutes'
+silent_tries 1499 | abort_report 'the deadline passed' > expected
+expect_report 1 --delay 1 --tries 1000000 --deadline 300000
+
+name='trying for an hour'
+silent_tries 17999 | abort_report 'the deadline passed' > expected
+expect_report 1 --tries 1000000 --deadline 3600000
