@@ -28,3 +28,7 @@ check_waits() {
 }
 
 { echo ' try many on gears'; seq -f '  edit pinion d%g' 20000; } | check_waits '20,000 edits'
+
+awk 'BEGIN {
+  for (i = 1; i <= 10000; i++) print " try bad" i " on gears\n  reject no\n or good" i " on gears"
+}' | check_waits '10,000 failures'
