@@ -1,6 +1,7 @@
 // What has become of every attempt, on all the vaults together. No node knows this, and it takes
 // no memory: it's only for proofs. Its `require` lines are the rules that a node has to keep.
 import ./attempts { Attempt, Edit, Try }
+import ./gossip { Bulletin }
 import ./protocol { Effect, Event, Message, Packet, SaveId }
 
 pub spec data History {
@@ -228,12 +229,14 @@ pub spec fn History.has_doomed(self, made: Edit) -> Bool {
 }
 
 // These branches have all really failed.
-pub spec fn History.confirms(self, known: Set<Attempt>) -> Bool {
-  every branch in known { @has_failed(branch) }
+pub spec fn History.confirms(self, known: Bulletin) -> Bool {
+  every branch: Attempt {
+    if known.has(branch) { @has_failed(branch) }
+  }
 }
 
 // These branches include all that the attempt has been told of.
-pub spec fn History.keeps_up(self, known: Set<Attempt>, attempt: Attempt) -> Bool {
+pub spec fn History.keeps_up(self, known: Bulletin, attempt: Attempt) -> Bool {
   every branch: Attempt {
     if @news_of(attempt).has(branch) { known.has(branch) }
   }
@@ -241,7 +244,7 @@ pub spec fn History.keeps_up(self, known: Set<Attempt>, attempt: Attempt) -> Boo
 
 // Whether a message to this vault tells the truth, and the canceled branches that come with it are
 // all that the work it leads to has to know.
-pub spec fn History.backs(self, message: Message, to: Size, known: Set<Attempt>) -> Bool {
+pub spec fn History.backs(self, message: Message, to: Size, known: Bulletin) -> Bool {
   match message {
     :run(attempt) =>
       @hosts.get(attempt) == to and (@started.has(attempt) or @keeps_up(known, attempt))

@@ -3,6 +3,7 @@
 // An edit never overwrites anything. It's added to a list, and work sees a part's latest edit. So
 // removing a branch's edits is all that it takes to restore what its parent saw.
 import ./attempts { Attempt, Edit, Revision, Share }
+import ./gossip { Bulletin, Gossip }
 
 // How far a vault has come in committing the change.
 pub type Stage =
@@ -31,7 +32,11 @@ pub type Vault {
   // These are in memory. `crash` says what's left of them.
   pub readonly tentative: List<Edit> = [],
   pub readonly canceled: Set<Attempt> = Set(),  // The branches that are known to have failed.
+  pub readonly gossip: Gossip = Gossip.new(),
 }
+  // It tells the others of just the failures that it knows of.
+  claim every branch: Attempt { @gossip.bulletin.has(branch) == @canceled.has(branch) }
+
   // No edit outlives the news that its author, or any ancestor of its author, has failed.
   claim every made in @tentative {
     every branch in @canceled { not made.author.is_within(branch) }
@@ -62,7 +67,22 @@ pub fn Vault.new(id: Size, take parts: Map<Text, Revision>) -> Vault {
 }
 
 pub fn Vault.is_canceled(self, attempt: Attempt) -> Bool {
-  @canceled.any(branch => attempt.is_within(branch))
+  claim result == any branch in @canceled { attempt.is_within(branch) }
+
+  // It goes through the canceled branches or the attempt's ancestors, whichever are fewer.
+  if @canceled.size <= attempt.path.size {
+    return @canceled.any(branch => attempt.is_within(branch))
+  }
+
+  for depth in 0..attempt.path.size {
+    invariant every branch in @canceled {
+      if branch.path.size <= depth { not attempt.is_within(branch) }
+    }
+
+    if @canceled.has(Attempt { path: Frozen.of(copy attempt.path[..depth + 1]) }) { return true }
+  }
+
+  false
 }
 
 // The revision of a part that running work sees.
@@ -134,8 +154,18 @@ pub fn Vault.cancel(edit self, branch: Attempt) -> List<Edit> {
   undone = @tentative.filter(made => made.author.is_within(branch))
   for made in undone { @saved.swap_remove(made) }
   @tentative.retain(made => not made.author.is_within(branch))
-  @canceled.add(branch)
+  if @canceled.add(branch) { @gossip.add(branch) }
   undone
+}
+
+// It has canceled every branch in this bulletin.
+pub fn Vault.mark_heard(edit self, sender: Size, bulletin: Bulletin) {
+  proved require @gossip.bulletin.includes(bulletin)
+
+  claim identical(self, Vault { ..old self, gossip: @gossip })
+  claim identical(@gossip.bulletin, old @gossip.bulletin)
+
+  @gossip.mark_heard(sender, bulletin)
 }
 
 // Undoes the edits that this attempt itself has made since its last save, and returns them.
@@ -157,7 +187,10 @@ pub fn Vault.crash(edit self, has_save_points: Bool = false) {
   claim @stage == old @stage and identical(@permanent, old @permanent)
 
   @tentative.retain(made => @saved.has(made))
-  if @saved.is_empty() and not has_save_points { @canceled.clear() }
+  if @saved.is_empty() and not has_save_points {
+    @canceled.clear()
+    @gossip.forget()
+  }
 }
 
 // Whether the deadline makes this vault abort without being asked to. Once it has voted yes, the

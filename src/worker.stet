@@ -2,6 +2,7 @@
 part saving
 
 import ./attempts { Attempt, Edit, Share, Try, cancels_add_up, without_branches }
+import ./gossip { Bulletin }
 import ./history { History, is_child, is_share }
 import ./news { is_orphan, work_has_heard }
 import ./outbox { Outbox }
@@ -75,11 +76,11 @@ pub type Worker {
 // branch that its attempts have been told of.
 pub spec fn Worker.agrees_with(self, history: History) -> Bool {
   @is_truthful(history)
-    and every attempt, _ in @running { history.keeps_up(@vault.canceled, attempt) }
+    and every attempt, _ in @running { history.keeps_up(@vault.gossip.bulletin, attempt) }
 }
 
 spec fn Worker.is_truthful(self, history: History) -> Bool {
-  history.confirms(@vault.canceled)
+  history.confirms(@vault.gossip.bulletin)
     and @keeps_saved_edits(history)
     and (every attempt: Attempt {
       if history.started.has(attempt) and history.hosts.get(attempt) == @vault.id {
@@ -97,7 +98,7 @@ spec fn Worker.is_truthful(self, history: History) -> Bool {
 
 // The message is true, and this vault knows all the canceled branches that go with it.
 pub spec fn Worker.can_back(self, message: Message, history: History) -> Bool {
-  history.backs(message, @vault.id, @vault.canceled)
+  history.backs(message, @vault.id, @vault.gossip.bulletin)
 }
 
 spec fn Progress.agrees_with(self, history: History, plan: Plan, attempt: Attempt) -> Bool {
@@ -146,13 +147,26 @@ pub fn Worker.new(plan: Frozen<Plan>, id: Size, patience: Patience) -> Worker {
 }
 
 pub fn Worker.send(self, to: Size, take message: Message, edit out: Outbox) {
-  proved require out.history.confirms(@vault.canceled),
-    out.history.backs(message, to, @vault.canceled),
+  proved require out.history.confirms(@vault.gossip.bulletin),
+    out.history.backs(message, to, @vault.gossip.bulletin),
     out.history.backs_sender(message, @vault.id)
 
   claim identical(out.history, old out.history)
 
-  out.send(Packet { from: @vault.id, to, canceled: @vault.canceled, message })
+  out.send(Packet { from: @vault.id, to, canceled: @vault.gossip.bulletin, message })
+}
+
+// Cancels each branch in a sender's bulletin, in order.
+pub fn Worker.learn(edit self, sender: Size, bulletin: Bulletin, edit out: Outbox) {
+  proved require @agrees_with(out.history), out.history.confirms(bulletin)
+
+  claim @agrees_with(out.history) and identical(out.history, old out.history)
+  claim @vault.stage == old @vault.stage and @vault.gossip.bulletin.includes(bulletin)
+
+  unheard = @vault.gossip.unheard(sender, bulletin)
+  if unheard.is_empty() { return }
+  for branch in unheard { @cancel(branch, edit out) }
+  @vault.mark_heard(sender, bulletin)
 }
 
 // Stops whatever is running for a failed branch, and undoes the branch's edits.
@@ -162,7 +176,8 @@ pub fn Worker.cancel(edit self, branch: Attempt, edit out: Outbox) {
   claim @is_truthful(out.history) and identical(out.history, old out.history)
   claim @vault.stage == old @vault.stage
   claim every known: Attempt {
-    @vault.canceled.has(known) == (known == branch or (old @vault.canceled).has(known))
+    @vault.gossip.bulletin.has(known)
+      == (known == branch or (old @vault.gossip.bulletin).has(known))
   }
 
   // Only a branch that has really failed is undone, and all the other edits stay as they were.
@@ -430,6 +445,7 @@ fn Worker.give_up(edit self, parent: Attempt, failure: Failure, edit out: Outbox
   call = @running[parent].call.take() else panic("the parent is waiting")
   out.note(:gave_up(call.child, failure))
   @cancel(call.child, edit out)
+  prove every attempt, _ in @running { out.history.keeps_up(@vault.gossip.bulletin, attempt) }
 
   if failure is :lost | :erased(_) | :silent and call.tries < @patience.tries {
     @call(parent, call.child.last_try().task, call.tries + 1, call.fallbacks, edit out)
