@@ -6,8 +6,8 @@
 set -eu
 
 header() {
-  printf 'vault office\n part case r0 old\nvault gears\n part pinion r0 old\nvault shafts\n'
-  printf 'change quiet on office\n'
+  printf 'vault office\n part case r0 old\nvault gears\n part pinion r0 old\n part wheel r0 old\n'
+  printf 'vault shafts\nchange quiet on office\n'
 }
 
 # Runs the file `plan` with the given options. The change has to commit, with this line in its
@@ -44,3 +44,52 @@ name='rejections among crashes'
   }'
 } > plan
 expect_commit 'r0 -> r1  new'
+
+# Each of 60,000 children makes two edits that survive, and has a branch that fails in this way.
+check_long_plan() {
+  name=$1
+  steps=$2
+  shift 2
+  {
+    header
+    seq 60000 | awk -v steps="$steps" '{
+      print " edit case kept\n try t" $1 " on gears\n  edit pinion kept\n" steps
+    }'
+  } > plan
+  expect_commit 'r0 -> r60000  kept' "$@"
+  [ "$(grep -c 'r0 -> r60000  kept' out)" = 2 ] || { echo "$name: an edit is missing"; exit 1; }
+}
+
+check_long_plan 'a failure with no edit' '  try a on shafts\n   reject no\n  or b on shafts'
+check_long_plan 'a failure with an edit' \
+  '  try a on gears\n   edit pinion bad\n   reject no\n  or b on gears'
+check_long_plan 'a failure with a saved edit' \
+  '  save\n  try a on office\n   edit case bad\n   save\n   reject no\n  or b on gears'
+check_long_plan 'a failure after a success' \
+  '  try a on shafts\n   try c on gears\n    edit pinion bad\n   reject no\n  or b on gears'
+check_long_plan 'retries on a poor network' '' --loss 55 --duplicates 20 --tries 50
+
+# Each failed branch edits a part whose last edit is far back.
+name='a failure on another part'
+{
+  header
+  printf ' try first on gears\n  edit wheel kept\n'
+  seq -f '  edit pinion d%g' 300000
+  seq 60000 | awk '{
+    print " try t" $1 " on gears\n  edit wheel bad\n  reject no\n or u" $1 " on gears"
+  }'
+} > plan
+expect_commit 'r0 -> r1       kept'
+
+# A vault that has many later edits hears at last of all that failed in an orphan.
+name="an orphan's failures"
+{
+  header
+  echo ' try cut-off on shafts'
+  echo '  work 100'
+  seq 60000 | awk '{ print "  try t" $1 " on shafts\n   reject no\n  or u" $1 " on shafts" }'
+  echo ' or instead on gears'
+  seq -f '  edit pinion d%g' 200000
+  echo 'isolate shafts at 50 for 10000'
+} > plan
+expect_commit 'r0 -> r200000  d200000' --tries 1
