@@ -21,6 +21,12 @@ pub fn Attempt.parent(self) -> Attempt? {
 
 pub fn Attempt.last_try(self) -> Try { @path[@path.size - 1] }
 
+pub fn Attempt.highest_task(self) -> Size {
+  claim every step in @path { step.task <= result }
+
+  (@path.max_by(step => step.task) else panic("a path is never empty")).task
+}
+
 // Whether this is `branch` itself, or one of its descendants.
 pub fn Attempt.is_within(self, branch: Attempt) -> Bool {
   claim result

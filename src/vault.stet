@@ -3,6 +3,7 @@
 // An edit never overwrites anything. It's added to a list, and work sees a part's latest edit. So
 // removing a branch's edits is all that it takes to restore what its parent saw.
 import ./attempts { Attempt, Edit, Revision, Share }
+import ./edit_index { EditIndex }
 import ./gossip { Bulletin, Gossip }
 
 // How far a vault has come in committing the change.
@@ -33,7 +34,10 @@ pub type Vault {
   pub readonly tentative: List<Edit> = [],
   pub readonly canceled: Set<Attempt> = Set(),  // The branches that are known to have failed.
   pub readonly gossip: Gossip = Gossip.new(),
+  index: EditIndex = EditIndex.new(),
 }
+  claim @index.describes(@tentative)
+
   // It tells the others of just the failures that it knows of.
   claim every branch: Attempt { @gossip.bulletin.has(branch) == @canceled.has(branch) }
 
@@ -91,8 +95,8 @@ pub fn Vault.visible(self, part: Str) -> Revision {
 
   claim result == last_revision(@tentative, part, @permanent.get(part))
 
-  latest = @tentative.last_where(made => made.part == part) else return @permanent[part]
-  latest.revision
+  latest = @index.find_latest(@tentative, part) else return @permanent[part]
+  @tentative[latest].revision
 }
 
 // Makes the next revision of a part, tentatively.
@@ -103,11 +107,11 @@ pub fn Vault.revise(edit self, author: Attempt, part: Str, design: Str) -> Edit 
   claim result.author == author and result.part == part and result.revision.design == design
   claim not @saved.has(result)
   claim result.revision.number == (old self).visible(part).number + 1
-  claim identical(self, Vault { ..old self, tentative: old @tentative + [result] })
+  claim identical(self, Vault { ..old self, tentative: old @tentative + [result], index: @index })
 
   revision = Revision { number: @visible(part).number + 1, design }
   made = Edit { author, vault: @id, part, revision }
-  @tentative.push(made)
+  @index.push(edit @tentative, made)
   made
 }
 
@@ -151,9 +155,15 @@ pub fn Vault.cancel(edit self, branch: Attempt) -> List<Edit> {
 
   claim @canceled.has(branch) and @stage == old @stage and identical(@permanent, old @permanent)
 
-  undone = @tentative.filter(made => made.author.is_within(branch))
+  // News of a failure in an orphan may come long after the orphan's edits have gone.
+  from = if @is_canceled(branch) {
+    @tentative.size
+  } else {
+    @index.count_before(@tentative, branch)
+  }
+
+  undone = @index.remove(edit @tentative, from, made => made.author.is_within(branch))
   for made in undone { @saved.swap_remove(made) }
-  @tentative.retain(made => not made.author.is_within(branch))
   if @canceled.add(branch) { @gossip.add(branch) }
   undone
 }
@@ -171,11 +181,9 @@ pub fn Vault.mark_heard(edit self, sender: Size, bulletin: Bulletin) {
 // Undoes the edits that this attempt itself has made since its last save, and returns them.
 pub fn Vault.retract(edit self, author: Attempt) -> List<Edit> {
   claim @tentative == (old @tentative).filter(made => made.author != author or @saved.has(made))
-  claim identical(self, Vault { ..old self, tentative: @tentative })
+  claim identical(self, Vault { ..old self, tentative: @tentative, index: @index })
 
-  undone = @tentative.filter(made => made.author == author and not @saved.has(made))
-  @tentative.retain(made => made.author != author or @saved.has(made))
-  undone
+  @index.remove(edit @tentative, 0, made => made.author == author and not @saved.has(made))
 }
 
 // While anything is saved here, the canceled branches are on disk too. An attempt that goes back
@@ -186,7 +194,7 @@ pub fn Vault.crash(edit self, has_save_points: Bool = false) {
   claim identical(@saved, old @saved)
   claim @stage == old @stage and identical(@permanent, old @permanent)
 
-  @tentative.retain(made => @saved.has(made))
+  _ = @index.remove(edit @tentative, 0, made => not @saved.has(made))
   if @saved.is_empty() and not has_save_points {
     @canceled.clear()
     @gossip.forget()
@@ -272,6 +280,7 @@ pub fn Vault.answer(edit self, request: Request) -> Reply {
 fn Vault.drop_tentative(edit self) {
   @saved.clear()
   @tentative.clear()
+  @index = EditIndex.new()
 }
 
 fn install(edit parts: Map<Text, Revision>, edits: [Edit]) {
