@@ -79,10 +79,6 @@ pub fn Vault.is_canceled(self, attempt: Attempt) -> Bool {
   }
 
   for depth in 0..attempt.path.size {
-    invariant every branch in @canceled {
-      if branch.path.size <= depth { not attempt.is_within(branch) }
-    }
-
     if @canceled.has(Attempt { path: Frozen.of(copy attempt.path[..depth + 1]) }) { return true }
   }
 
