@@ -1,12 +1,7 @@
 # Notes
 
 ## Open questions
-- **Should a vault that has voted yes give up at the deadline?** The ticket says that each vault
-  does, but that would break rule 2. The change may have been decided just before the deadline, and
-  be permanent on other vaults, and a vault that hasn't heard can't tell. So it's taken as no: the
-  vault keeps the edits that it voted for until it hears the decision, and then commits or aborts,
-  however late that is. Only the change's own vault, which knows the decision, gives up after a yes.
-  So a vault can still be left waiting all day, if the change's own vault goes down after that yes.
+None.
 
 ## Rules that must always hold
 1. Saved or not, an edit becomes permanent only if its subtransaction and every ancestor succeeded.
@@ -30,6 +25,8 @@
 ## Other rules that a user would notice
 - Siblings run in order, and there's one change in a run. Only orphans run beside the live work.
 - The vote waits for every vault, even one that the change needs no edit from.
+- A vault that has voted yes waits for the decision, deadline or not. So it can be left waiting all
+  day, if the change's own vault goes down after that yes.
 - An aborted change stays aborted.
 - Each surviving edit raises its part's revision by one, even if the design is the same. An undone
   edit's number is used again.
