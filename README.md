@@ -88,7 +88,7 @@ such as `gearbox/shaft#2/bore`, for the child of the second try at `shaft`, stan
   alternatives begin from the first. The change itself goes back too, but nothing that has ended
   does.
 - **Orphans.** Every packet carries the canceled branches that its sender knows of. The receiver
-  first stops their work and undoes their edits (src/node.stet).
+  first stops their work and undoes their edits (src/node.stet, src/gossip.stet).
 - **The commit** has three rounds. Every vault is swept of orphans and closed to work. Then each is
   sent its share of the surviving edits, and votes yes if that's exactly what it holds. Then the
   decision is announced (src/coordinator.stet).
@@ -175,26 +175,29 @@ one-machine model (src/model.tests), and its packets, timers and saves are watch
   has the outcome. Each vault then gives up or waits just as the rules say, and lists just the
   subtransactions that it stopped (src/deadline.tests).
 
-The plan reader, the network and the report are tested by examples.
+It's only tested that a label stands for one attempt (src/report.tests), and that a vault learns of
+failures in the order that a packet lists them (src/gossip.tests). Otherwise the plan reader, the
+network and the report are tested by examples. No proof is about time, but the scripts in test/ run
+long plans, long waits and many failures against a time limit.
 
 ## Size
-100,000 subtransactions in a row take about a second, even with a save after each, as do 3,000
-failed branches, or a tree that's 1,000 deep, which needs 90 MB. Some shapes grow faster than the
-plan does:
+100,000 subtransactions in a row take about a second, even if each one saves, fails or is retried.
+So do 400,000 tries at one child, or a tree that's 1,000 deep, which needs 90 MB. Some shapes grow
+faster than the plan does:
 
 | Time grows with | For example |
 |-|-|
-| the square of the failed branches, retries and undone children included | 10,000 take 10 s |
-| the square of the parts edited in one vault | 100,000 take 30 s |
-| the square of the vaults | 50,000 take 30 s |
-| isolations times packets | 50,000 isolations, with as many subtransactions, take 5 s |
-| crashes times saved edits | 1,000 crashes among 100,000 saves take 14 s |
-| the cube of the depth, and memory with its square | 2,000 levels take 10 s and 360 MB |
-| the cube of the depth, more steeply if every level saves | 1,000 levels take 7 s |
-| the fourth power of the depth, if every level fails | 500 levels take 4 s |
+| the children that one going back undoes, times their edits | 10,000 with an edit each take 3 s, and 30,000 take 26 s |
+| the square of the vaults | 50,000 with a part each take 15 s |
+| vaults times failed attempts, and memory too | 1,000 vaults and 10,000 failures take 4 s and 1.4 GB |
+| isolations times packets | 50,000 isolations, with as many subtransactions, take 7 s |
+| crashes times saved edits | 1,000 crashes among 100,000 saves take 3 s |
+| crashes times failed attempts | 1,000 crashes among 10,000 failures take 2 s |
+| the cube of the depth, and memory with its square | 2,000 levels take 10 s and 360 MB, even if all fail |
+| the cube of the depth, more steeply if every level saves | 1,000 levels take 5 s |
 
-Every question that a waiting parent asks is simulated. One parent's wait costs about a second per
-simulated day at the default `--timeout`, and ten times that at a tenth of it. Each waiting parent
-and each failed branch adds to that: an hour's wait takes 4 s below 50 parents, or after 1,000
-failures. A deadline doesn't end the simulation: the outcome is still announced to a vault that's
-away until it's back, which takes about 20 s for the longest outage.
+Every question that a waiting parent, save or vote asks is simulated. One wait costs under a second
+per simulated day at the default `--timeout`, and ten times that at a tenth of it, however many
+edits are waiting or attempts have failed. Each waiting parent adds to that: an hour's wait takes
+5 s below 50 parents. A deadline doesn't end the simulation: the outcome is still announced to a
+vault that's away until it's back, which takes about 20 s for the longest outage.
