@@ -10,6 +10,8 @@ data Entry {
 pub type EditIndex { entries: List<Entry>, latest: Map<Text, Size> }
 
 pub spec fn EditIndex.describes(self, edits: [Edit]) -> Bool {
+  opaque
+
   @entries.size == edits.size
     and (every part: Text { is_latest(@latest.get(part), edits, part, edits.size) })
     and (every at, entry in @entries { is_latest(entry.previous, edits, edits[at].part, at) })

@@ -14,6 +14,8 @@ pub type Bulletin {
 type Item { branch: Attempt, earlier: Bulletin }
 
 pub spec fn Bulletin.has(self, branch: Attempt) -> Bool {
+  opaque
+
   @latest is some(item) and (item.branch == branch or item.earlier.has(branch))
 }
 
