@@ -123,10 +123,10 @@ such as `gearbox/shaft#2/bore`, for the child of the second try at `shaft`, stan
 
 **Proved of one vault:**
 - Canceling a branch restores each part to the revision that it had before the branch's edits, if
-  the vault had no other edit and no crash meanwhile (src/restoration.stet).
+  the vault had no other edit and no crash meanwhile (src/proofs/restoration.stet).
 - Going back leaves just the edits that were there at the save, less any unsaved ones that a crash
   erased. This assumes that only the subtransaction and its later children have edited the vault
-  since, and that none of its own later edits was saved (src/restoration.stet).
+  since, and that none of its own later edits was saved (src/proofs/restoration.stet).
 - A vault neither runs work nor holds a tentative edit for a branch that it knows has failed. It
   runs nothing once it has been swept of orphans.
 - A vault votes yes only if it holds exactly the edits that it's asked about. A crash erases those
@@ -143,7 +143,7 @@ such as `gearbox/shaft#2/bore`, for the child of the second try at `shaft`, stan
   up. No decision is ever changed (`Machine.undergo`).
 
 **Proved of the commit's rules,** with any number of vaults, under any crashes, any deadline and any
-lost, late or repeated messages (src/agreement.stet):
+lost, late or repeated messages (src/proofs/agreement.stet):
 - If one vault has committed, every vault has its whole share of the surviving edits on disk, and
   none has aborted.
 - No vault is asked to vote while any still takes work.

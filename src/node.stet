@@ -2,9 +2,9 @@
 // method takes one thing that happened, and adds to `out` what the node wants done.
 import ./attempts { Attempt }
 import ./coordinator { Coordinator }
-import ./history { History }
 import ./outbox { Outbox }
 import ./plan { Millis, Plan }
+import ./proofs/history { History }
 import ./protocol { Packet, Status, Timer }
 import ./worker { Patience, Worker }
 

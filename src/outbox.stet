@@ -3,9 +3,9 @@
 // All the nodes of a run share one outbox, so for proofs it also keeps the run's history. A node
 // can note only what that history allows, and send only what it backs.
 import ./attempts { Attempt, Edit }
-import ./history { History }
-import ./news
 import ./plan { Millis }
+import ./proofs/failure_news
+import ./proofs/history { History }
 import ./protocol { Effect, Event, Packet, SaveId, Timer }
 
 pub type Outbox {
@@ -13,7 +13,7 @@ pub type Outbox {
   pub readonly history: ProofOnly<History>,
   pub readonly drained: ProofOnly<List<Event>>,  // The events that have left the outbox.
 }
-  claim @history.is_sound() and news.has_spread(@history)
+  claim @history.is_sound() and failure_news.has_spread(@history)
   claim @history.matches(@drained + events_in(@effects))
   claim @history.backs_all(@effects)
   claim every method except [drain] { @drained == old @drained }
@@ -37,7 +37,7 @@ pub fn Outbox.note(edit self, take event: Event) {
 
   claim identical(@history, (old @history).after(event))
 
-  proof news.spreads_with_an_event(@history, event)
+  proof failure_news.spreads_with_an_event(@history, event)
   @history = proof_only(@history.after(event))
   @effects.push(:note(event))
 }
@@ -48,7 +48,7 @@ pub fn Outbox.note_call(edit self, parent: Attempt, child: Attempt, host: Size) 
 
   claim identical(@history, (old @history).after_call(parent, child, host))
 
-  proof news.spreads_with_a_call(@history, parent, child, host)
+  proof failure_news.spreads_with_a_call(@history, parent, child, host)
   @history = proof_only(@history.after_call(parent, child, host))
 }
 

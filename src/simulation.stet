@@ -1,11 +1,11 @@
 // Runs a plan's nodes on the simulated network, in simulated time, until nothing is left to happen.
 import ./attempts { Attempt }
 import ./coordinator { Decision }
-import ./history { History, may_be_permanent, what_reaches_the_top_may_be_permanent }
 import ./network { Conditions, Network }
 import ./node { Node }
 import ./outbox { Outbox, events_in }
 import ./plan { Plan }
+import ./proofs/history { History, may_be_permanent, what_reaches_the_top_may_be_permanent }
 import ./protocol { Effect, Event, Packet, Timer }
 import ./vault { Vault, is_installed }
 import ./worker { Patience, Worker }

@@ -3,10 +3,10 @@ part saving
 
 import ./attempts { Attempt, Edit, Share, Try, cancels_add_up, without_branches }
 import ./gossip { Bulletin }
-import ./history { History, is_child, is_share }
-import ./news { is_orphan, work_has_heard }
 import ./outbox { Outbox }
 import ./plan { Millis, Plan }
+import ./proofs/failure_news { is_orphan, work_has_heard }
+import ./proofs/history { History, is_child, is_share }
 import ./protocol { Failure, Message, Packet, Receipt, SaveId, Status }
 import ./vault { Reply, Request, Vault, is_installed }
 

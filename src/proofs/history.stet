@@ -1,8 +1,8 @@
 // What has become of every attempt, on all the vaults together. No node knows this, and it takes
 // no memory: it's only for proofs. Its `require` lines are the rules that a node has to keep.
-import ./attempts { Attempt, Edit, Try }
-import ./gossip { Bulletin }
-import ./protocol { Effect, Event, Message, Packet, SaveId }
+import ../attempts { Attempt, Edit, Try }
+import ../gossip { Bulletin }
+import ../protocol { Effect, Event, Message, Packet, SaveId }
 
 pub spec data History {
   hosts: SpecMap<Attempt, Size>,  // Each attempt that was called, and on which vault.

@@ -3,9 +3,9 @@
 // A parent waits for one child at a time. So, orphans aside, the unsettled attempts form one chain
 // down from the top of the change, and only the last of them can be at work. News goes down that
 // chain with each call, and comes back up with each success.
-import ./attempts { Attempt }
+import ../attempts { Attempt }
+import ../protocol { Event }
 import ./history { History, is_child }
-import ./protocol { Event }
 
 // It or an ancestor has been canceled, whether or not its own vault knows that.
 pub spec fn is_orphan(history: History, attempt: Attempt) -> Bool {

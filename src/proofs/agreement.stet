@@ -5,9 +5,9 @@
 // any number of times or never, which covers every delay, loss and repeat.
 //
 // It holds for any list of surviving edits. The claim on `simulation.run` says which those can be.
-import ./attempts { Attempt, Edit, Revision }
-import ./coordinator { Coordinator, Phase }
-import ./vault { Reply, Request, Stage, Vault }
+import ../attempts { Attempt, Edit, Revision }
+import ../coordinator { Coordinator, Phase }
+import ../vault { Reply, Request, Stage, Vault }
 
 data SentRequest { to: Size, request: Request }
 data SentReply { from: Size, reply: Reply }

@@ -1,8 +1,8 @@
 // Proofs that a failed branch, or what going back undoes, leaves no trace in a vault. They're no
 // part of the command.
 // That a vault is told of the failure in time is the claim on `Worker.revise`.
-import ./attempts { Attempt, Edit, cancels_add_up, without_branches }
-import ./vault { Vault }
+import ../attempts { Attempt, Edit, cancels_add_up, without_branches }
+import ../vault { Vault }
 
 // Whatever a branch and its descendants edit, canceling it shows each part as it was before.
 pub fn cancel_restores(before: Vault, branch: Attempt, work: [Edit], part: Str) -> Bool {
