@@ -88,7 +88,7 @@ such as `gearbox/shaft#2/bore`, for the child of the second try at `shaft`, stan
   alternatives begin from the first. The change itself goes back too, but nothing that has ended
   does.
 - **Orphans.** Every packet carries the canceled branches that its sender knows of. The receiver
-  first stops their work and undoes their edits (src/node.stet, src/gossip.stet).
+  first stops their work and undoes their edits (src/node.stet, src/known_failures.stet).
 - **The commit** has three rounds. Every vault is swept of orphans and closed to work. Then each is
   sent its share of the surviving edits, and votes yes if that's exactly what it holds. Then the
   decision is announced (src/coordinator.stet).
@@ -176,7 +176,7 @@ one-machine model (src/model.tests), and its packets, timers and saves are watch
   subtransactions that it stopped (src/deadline.tests).
 
 It's only tested that a label stands for one attempt (src/report.tests), and that a vault learns of
-failures in the order that a packet lists them (src/gossip.tests). Otherwise the plan reader, the
+failures in the order that a packet lists them (src/known_failures.tests). Otherwise the plan reader, the
 network and the report are tested by examples. No proof is about time, but the scripts in test/ run
 long plans, long waits and many failures against a time limit.
 

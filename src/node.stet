@@ -92,7 +92,7 @@ pub fn Node.receive(edit self, packet: Packet, edit out: Outbox) {
   claim @stays_stopped(old self, old out.history, out.history)
 
   // This comes first, so that the message never meets a failed branch's work.
-  @worker.learn(packet.from, packet.canceled, edit out)
+  @worker.learn(packet.from, packet.failures, edit out)
 
   match packet.message {
     :run(attempt) => @worker.run(attempt, edit out)

@@ -1,7 +1,7 @@
 // What nodes say to each other, and what a node asks of the world around it.
 import ./attempts { Attempt, Edit, Share }
 import ./coordinator { Decision }
-import ./gossip { Bulletin }
+import ./known_failures { Bulletin }
 import ./plan { Millis }
 import ./vault { Reply, Request }
 
@@ -10,7 +10,7 @@ pub data Packet {
   to: Size,
   // Every failed branch that the sender knows of. So news of a failure reaches a vault no later
   // than any work that comes after it, and that work never sees the failed branch's edits.
-  canceled: Bulletin,
+  failures: Bulletin,
   message: Message,
 }
 

@@ -145,7 +145,7 @@ pub fn Worker.store(edit self, attempt: Attempt, edits: [Edit], edit out: Outbox
     every made in edits { out.history.written.has(made) }
   }
 
-  if @vault.is_canceled(attempt) or @vault.stage is not :open { return :refused }
+  if @vault.failures.covers(attempt) or @vault.stage is not :open { return :refused }
   if not @vault.save(edits) { return :erased }
   out.note_writing(edits)
   :saved
@@ -314,7 +314,7 @@ fn Worker.cancel_child(edit self, parent: Attempt, child: Attempt, edit out: Out
   claim identical(@running.get(parent), (old @running).get(parent))
   claim every attempt, _ in @running { (old @running).has(attempt) }
   claim every known: Attempt {
-    @vault.canceled.has(known) == (known == child or (old @vault.canceled).has(known))
+    @vault.failures.has(known) == (known == child or (old @vault.failures).has(known))
   }
 
   // These steps make the proof many times quicker.
@@ -325,15 +325,6 @@ fn Worker.cancel_child(edit self, parent: Attempt, child: Attempt, edit out: Out
   prove every attempt, progress in @running { progress.agrees_with(out.history, @plan, attempt) }
   prove every attempt, status in @finished { @can_back(:status(attempt, status), out.history) }
   @cancel(child, edit out)
-}
-
-// In the history, going back cancels the awaited child at once. Its vault hears of that one last.
-spec fn Worker.has_news_of_all_but(self, history: History, awaited: Attempt?) -> Bool {
-  every attempt, _ in @running {
-    every branch: Attempt {
-      if history.news_of(attempt).has(branch) { @vault.canceled.has(branch) or awaited == branch }
-    }
-  }
 }
 
 // Returns the children that were called since the save and haven't failed, in the order called.

@@ -4,7 +4,7 @@
 // removing a branch's edits is all that it takes to restore what its parent saw.
 import ./attempts { Attempt, Edit, Revision, Share }
 import ./edit_index { EditIndex }
-import ./gossip { Bulletin, Gossip }
+import ./known_failures { Bulletin, KnownFailures }
 
 // How far a vault has come in committing the change.
 pub type Stage =
@@ -32,19 +32,13 @@ pub type Vault {
 
   // These are in memory. `crash` says what's left of them.
   pub readonly tentative: List<Edit> = [],
-  pub readonly canceled: Set<Attempt> = Set(),  // The branches that are known to have failed.
-  pub readonly gossip: Gossip = Gossip.new(),
+  pub readonly failures: KnownFailures = KnownFailures.new(),
   index: EditIndex = EditIndex.new(),
 }
   claim @index.describes(@tentative)
 
-  // It tells the others of just the failures that it knows of.
-  claim every branch: Attempt { @gossip.bulletin.has(branch) == @canceled.has(branch) }
-
   // No edit outlives the news that its author, or any ancestor of its author, has failed.
-  claim every made in @tentative {
-    every branch in @canceled { not made.author.is_within(branch) }
-  }
+  claim every made in @tentative { not @failures.covers(made.author) }
 
   // A part's revisions rise, so no edit is held twice, and a new one is never taken for a saved
   // one.
@@ -70,21 +64,6 @@ pub fn Vault.new(id: Size, take parts: Map<Text, Revision>) -> Vault {
   Vault { id, permanent: parts }
 }
 
-pub fn Vault.is_canceled(self, attempt: Attempt) -> Bool {
-  claim result == any branch in @canceled { attempt.is_within(branch) }
-
-  // It goes through the canceled branches or the attempt's ancestors, whichever are fewer.
-  if @canceled.size <= attempt.path.size {
-    return @canceled.any(branch => attempt.is_within(branch))
-  }
-
-  for depth in 0..attempt.path.size {
-    if @canceled.has(Attempt { path: Frozen.of(copy attempt.path[..depth + 1]) }) { return true }
-  }
-
-  false
-}
-
 // The revision of a part that running work sees.
 pub fn Vault.visible(self, part: Str) -> Revision {
   require @permanent.has(part)
@@ -98,7 +77,7 @@ pub fn Vault.visible(self, part: Str) -> Revision {
 // Makes the next revision of a part, tentatively.
 pub fn Vault.revise(edit self, author: Attempt, part: Str, design: Str) -> Edit {
   require @stage is :open, @permanent.has(part)
-  proved require not @is_canceled(author)
+  proved require not @failures.covers(author)
 
   claim result.author == author and result.part == part and result.revision.design == design
   claim not @saved.has(result)
@@ -149,10 +128,10 @@ pub fn Vault.cancel(edit self, branch: Attempt) -> List<Edit> {
     @saved.has(made) == ((old @saved).has(made) and not made.author.is_within(branch))
   }
 
-  claim @canceled.has(branch) and @stage == old @stage and identical(@permanent, old @permanent)
+  claim @failures.has(branch) and @stage == old @stage and identical(@permanent, old @permanent)
 
   // News of a failure in an orphan may come long after the orphan's edits have gone.
-  from = if @is_canceled(branch) {
+  from = if @failures.covers(branch) {
     @tentative.size
   } else {
     @index.count_before(@tentative, branch)
@@ -160,18 +139,18 @@ pub fn Vault.cancel(edit self, branch: Attempt) -> List<Edit> {
 
   undone = @index.remove(edit @tentative, from, made => made.author.is_within(branch))
   for made in undone { @saved.swap_remove(made) }
-  if @canceled.add(branch) { @gossip.add(branch) }
+  @failures.add(branch)
   undone
 }
 
-// It has canceled every branch in this bulletin.
+// It has undone every branch in this bulletin.
 pub fn Vault.mark_heard(edit self, sender: Size, bulletin: Bulletin) {
-  proved require @gossip.bulletin.includes(bulletin)
+  proved require @failures.has_all(bulletin)
 
-  claim identical(self, Vault { ..old self, gossip: @gossip })
-  claim identical(@gossip.bulletin, old @gossip.bulletin)
+  claim identical(self, Vault { ..old self, failures: @failures })
+  claim every branch: Attempt { @failures.has(branch) == (old @failures).has(branch) }
 
-  @gossip.mark_heard(sender, bulletin)
+  @failures.mark_heard(sender, bulletin)
 }
 
 // Undoes the edits that this attempt itself has made since its last save, and returns them.
@@ -191,10 +170,7 @@ pub fn Vault.crash(edit self, has_save_points: Bool = false) {
   claim @stage == old @stage and identical(@permanent, old @permanent)
 
   _ = @index.remove(edit @tentative, 0, made => not @saved.has(made))
-  if @saved.is_empty() and not has_save_points {
-    @canceled.clear()
-    @gossip.forget()
-  }
+  if @saved.is_empty() and not has_save_points { @failures.forget() }
 }
 
 // Whether the deadline makes this vault abort without being asked to. Once it has voted yes, the

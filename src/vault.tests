@@ -32,9 +32,9 @@ test "a failed branch restores its parent's tentative revision, and not the perm
 test "canceling a branch covers its descendants, but not its siblings or its next try" {
   var vault = gears()
   _ = vault.cancel(helical())
-  expect vault.is_canceled(helical()) and vault.is_canceled(helical().child(3, 2))
-  expect not vault.is_canceled(root()) and not vault.is_canceled(spur())
-  expect not vault.is_canceled(root().child(1, 2))
+  expect vault.failures.covers(helical()) and vault.failures.covers(helical().child(3, 2))
+  expect not vault.failures.covers(root()) and not vault.failures.covers(spur())
+  expect not vault.failures.covers(root().child(1, 2))
 }
 
 fn prepare(needed: [Edit]) -> Request { :prepare(Frozen.of(copy needed)) }

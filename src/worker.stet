@@ -2,7 +2,7 @@
 part saving
 
 import ./attempts { Attempt, Edit, Share, Try, cancels_add_up, without_branches }
-import ./gossip { Bulletin }
+import ./known_failures { Bulletin }
 import ./outbox { Outbox }
 import ./plan { Millis, Plan }
 import ./proofs/failure_news { is_orphan, work_has_heard }
@@ -58,9 +58,7 @@ pub type Worker {
   finished: Map<Attempt, Status> = Map(),
 }
   // Nothing runs for a branch that's known to have failed, and nothing at all once swept.
-  claim every attempt, _ in @running {
-    every branch in @vault.canceled { not attempt.is_within(branch) }
-  }
+  claim every attempt, _ in @running { not @vault.failures.covers(attempt) }
   claim @vault.stage is :open or @running.is_empty()
 
   // The permanent revisions are the plan's, with nothing on top but the committed edits.
@@ -75,12 +73,23 @@ pub type Worker {
 // All that this worker holds is true of the run's history, and its vault knows of every canceled
 // branch that its attempts have been told of.
 pub spec fn Worker.agrees_with(self, history: History) -> Bool {
-  @is_truthful(history)
-    and every attempt, _ in @running { history.keeps_up(@vault.gossip.bulletin, attempt) }
+  @is_truthful(history) and @has_news_of_all_but(history, none)
+}
+
+// There's an exception only while an attempt goes back. In the history, that cancels the awaited
+// child at once, but its vault hears of that one last.
+spec fn Worker.has_news_of_all_but(self, history: History, awaited: Attempt?) -> Bool {
+  every attempt, _ in @running {
+    every branch: Attempt {
+      if history.news_of(attempt).has(branch) { @vault.failures.has(branch) or awaited == branch }
+    }
+  }
 }
 
 spec fn Worker.is_truthful(self, history: History) -> Bool {
-  history.confirms(@vault.gossip.bulletin)
+  (every branch: Attempt {
+    if @vault.failures.has(branch) { history.has_failed(branch) }
+  })
     and @keeps_saved_edits(history)
     and (every attempt: Attempt {
       if history.started.has(attempt) and history.hosts.get(attempt) == @vault.id {
@@ -98,7 +107,7 @@ spec fn Worker.is_truthful(self, history: History) -> Bool {
 
 // The message is true, and this vault knows all the canceled branches that go with it.
 pub spec fn Worker.can_back(self, message: Message, history: History) -> Bool {
-  history.backs(message, @vault.id, @vault.gossip.bulletin)
+  history.backs(message, @vault.id, @vault.failures.bulletin)
 }
 
 spec fn Progress.agrees_with(self, history: History, plan: Plan, attempt: Attempt) -> Bool {
@@ -147,13 +156,15 @@ pub fn Worker.new(plan: Frozen<Plan>, id: Size, patience: Patience) -> Worker {
 }
 
 pub fn Worker.send(self, to: Size, take message: Message, edit out: Outbox) {
-  proved require out.history.confirms(@vault.gossip.bulletin),
-    out.history.backs(message, to, @vault.gossip.bulletin),
-    out.history.backs_sender(message, @vault.id)
+  proved require out.history.backs_packet(@packet_for(to, message))
 
   claim identical(out.history, old out.history)
 
-  out.send(Packet { from: @vault.id, to, canceled: @vault.gossip.bulletin, message })
+  out.send(@packet_for(to, message))
+}
+
+pub fn Worker.packet_for(self, to: Size, take message: Message) -> Packet {
+  Packet { from: @vault.id, to, failures: @vault.failures.bulletin, message }
 }
 
 // Cancels each branch in a sender's bulletin, in order.
@@ -161,9 +172,9 @@ pub fn Worker.learn(edit self, sender: Size, bulletin: Bulletin, edit out: Outbo
   proved require @agrees_with(out.history), out.history.confirms(bulletin)
 
   claim @agrees_with(out.history) and identical(out.history, old out.history)
-  claim @vault.stage == old @vault.stage and @vault.gossip.bulletin.includes(bulletin)
+  claim @vault.stage == old @vault.stage and @vault.failures.has_all(bulletin)
 
-  unheard = @vault.gossip.unheard(sender, bulletin)
+  unheard = @vault.failures.unheard(sender, bulletin)
   if unheard.is_empty() { return }
   for branch in unheard { @cancel(branch, edit out) }
   @vault.mark_heard(sender, bulletin)
@@ -176,8 +187,7 @@ pub fn Worker.cancel(edit self, branch: Attempt, edit out: Outbox) {
   claim @is_truthful(out.history) and identical(out.history, old out.history)
   claim @vault.stage == old @vault.stage
   claim every known: Attempt {
-    @vault.gossip.bulletin.has(known)
-      == (known == branch or (old @vault.gossip.bulletin).has(known))
+    @vault.failures.has(known) == (known == branch or (old @vault.failures).has(known))
   }
 
   // Only a branch that has really failed is undone, and all the other edits stay as they were.
@@ -189,7 +199,7 @@ pub fn Worker.cancel(edit self, branch: Attempt, edit out: Outbox) {
     )
   }
 
-  if @vault.canceled.has(branch) { return }
+  if @vault.failures.has(branch) { return }
   @record_orphans(branch, edit out)
   @running.retain((attempt, _) => not attempt.is_within(branch))
   for made in @vault.cancel(branch).reversed() { out.note(:undone(made)) }
@@ -285,7 +295,7 @@ pub fn Worker.run(edit self, attempt: Attempt, edit out: Outbox) {
     :running
   } else if @started.has(attempt) {
     :failed(:lost)
-  } else if @vault.is_canceled(attempt) or @vault.stage is not :open {
+  } else if @vault.failures.covers(attempt) or @vault.stage is not :open {
     :failed(:refused)
   } else {
     @started.add(attempt)
@@ -344,7 +354,7 @@ fn Worker.revise(edit self, attempt: Attempt, part: Str, design: Str, edit out: 
 
   prove every branch: Attempt {
     if not is_orphan(out.history, attempt) and out.history.has_failed(branch) {
-      any known in @vault.canceled { branch.is_within(known) }
+      @vault.failures.covers(branch)
     }
   } by {
     work_has_heard(out.history, attempt, branch)
@@ -445,7 +455,7 @@ fn Worker.give_up(edit self, parent: Attempt, failure: Failure, edit out: Outbox
   call = @running[parent].call.take() else panic("the parent is waiting")
   out.note(:gave_up(call.child, failure))
   @cancel(call.child, edit out)
-  prove every attempt, _ in @running { out.history.keeps_up(@vault.gossip.bulletin, attempt) }
+  prove @has_news_of_all_but(out.history, none)
 
   if failure is :lost | :erased(_) | :silent and call.tries < @patience.tries {
     @call(parent, call.child.last_try().task, call.tries + 1, call.fallbacks, edit out)

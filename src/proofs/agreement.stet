@@ -98,7 +98,7 @@ pub fn Cluster.new(parts: [Map<Text, Revision>]) -> Cluster {
 
 pub fn Cluster.revise(edit self, id: Size, author: Attempt, part: Str, design: Str) {
   require id < @vaults.size, @vaults[id].stage is :open
-  require @vaults[id].permanent.has(part), not @vaults[id].is_canceled(author)
+  require @vaults[id].permanent.has(part), not @vaults[id].failures.covers(author)
 
   _ = @vaults[id].revise(author, part, design)
 }

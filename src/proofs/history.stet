@@ -1,7 +1,7 @@
 // What has become of every attempt, on all the vaults together. No node knows this, and it takes
 // no memory: it's only for proofs. Its `require` lines are the rules that a node has to keep.
 import ../attempts { Attempt, Edit, Try }
-import ../gossip { Bulletin }
+import ../known_failures { Bulletin }
 import ../protocol { Effect, Event, Message, Packet, SaveId }
 
 pub spec data History {
@@ -268,8 +268,8 @@ pub spec fn History.backs_sender(self, message: Message, from: Size) -> Bool {
 }
 
 pub spec fn History.backs_packet(self, packet: Packet) -> Bool {
-  @confirms(packet.canceled)
-    and @backs(packet.message, packet.to, packet.canceled)
+  @confirms(packet.failures)
+    and @backs(packet.message, packet.to, packet.failures)
     and @backs_sender(packet.message, packet.from)
 }
 

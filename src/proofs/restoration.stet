@@ -11,7 +11,7 @@ pub fn cancel_restores(before: Vault, branch: Attempt, work: [Edit], part: Str) 
   require every made in work {
     made.author.is_within(branch)
       and before.permanent.has(made.part)
-      and not before.is_canceled(made.author)
+      and not before.failures.covers(made.author)
   }
 
   claim result
@@ -47,7 +47,7 @@ pub fn going_back_restores(
   proved require every made in work {
     (made.author == attempt or made.is_by_any(children))
       and before.permanent.has(made.part)
-      and not before.is_canceled(made.author)
+      and not before.failures.covers(made.author)
   }
 
   proved require every made in saved_later { made.is_by_any(children) }

@@ -9,21 +9,19 @@ type Step =
 
 data Sent { from: Size, bulletin: Bulletin, branches: List<Attempt> }
 
-fn Bulletin.branches(self) -> List<Attempt> { Gossip.new().unheard(0, self) }
+fn Bulletin.branches(self) -> List<Attempt> { KnownFailures.new().unheard(0, self) }
 
 test "a vault learns the same failures, in the same order, as if it read every packet whole" (
   steps: List<Step>,
 ) {
-  var vaults = List.filled(3, Gossip.new()), model = List.filled(3, List<Attempt>())
+  var vaults = List.filled(3, KnownFailures.new()), model = List.filled(3, List<Attempt>())
   var packets = List<Sent>()
   for step in steps {
     match step {
       :cancel(id, task) => {
         branch = Attempt.root().child(task, 1)
-        if not model[id].has(branch) {
-          model[id].push(branch)
-          vaults[id].add(branch)
-        }
+        model[id].push_unique(branch)
+        vaults[id].add(branch)
       }
       :crash(id) => {
         model[id].clear()
@@ -37,10 +35,7 @@ test "a vault learns the same failures, in the same order, as if it read every p
         for branch in packet.branches { model[id].push_unique(branch) }
 
         edit vault = vaults[id]
-        for branch in vault.unheard(packet.from, packet.bulletin) {
-          if not vault.bulletin.branches().has(branch) { vault.add(branch) }
-        }
-
+        for branch in vault.unheard(packet.from, packet.bulletin) { vault.add(branch) }
         vault.mark_heard(packet.from, packet.bulletin)
         expect vault.unheard(packet.from, packet.bulletin).is_empty()
       }
@@ -52,7 +47,7 @@ test "a vault learns the same failures, in the same order, as if it read every p
 
 test "only the end of a bulletin is read, unless either vault has forgotten what it knew" {
   branches = List.filled_by(3, task => Attempt.root().child(task, 1))
-  var sender = Gossip.new(), receiver = Gossip.new()
+  var sender = KnownFailures.new(), receiver = KnownFailures.new()
   sender.add(branches[0])
   receiver.add(branches[0])
   receiver.mark_heard(0, sender.bulletin)
