@@ -113,7 +113,7 @@ such as `gearbox/shaft#2/bore`, for the child of the second try at `shaft`, stan
 - Work never builds on an edit of a failed branch, wherever that branch failed (`Worker.revise`).
   For an orphan's work, that's only tested.
 - A vault undoes a branch only if it has failed or its parent has canceled it, and leaves its other
-  edits as they were (`Worker.cancel`). That the parent had cause to cancel it is only tested.
+  edits as they were (`Worker.undo_branch`). That the parent had cause to cancel it is only tested.
 - Going back to a save keeps the edits that the subtransaction had collected by then, and drops the
   rest. Each child that has handed up an edit since is canceled. Its vault undoes the
   subtransaction's unsaved edits and those of its later children, and no others (`Worker.go_back`).

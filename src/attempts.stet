@@ -49,19 +49,19 @@ pub spec fn Edit.is_by_any(self, branches: [Attempt]) -> Bool {
   any branch in branches { @author.is_within(branch) }
 }
 
-// What's left of these edits once these branches have been canceled.
+// What's left of these edits once these branches have been undone.
 pub spec fn without_branches(edits: [Edit], branches: [Attempt]) -> [Edit] {
   edits.filter(made => not made.is_by_any(branches))
 }
 
-pub proof fn cancels_add_up(edits: [Edit], branches: [Attempt], at: Size) {
+pub proof fn undos_add_up(edits: [Edit], branches: [Attempt], at: Size) {
   require at < branches.size
 
   claim without_branches(edits, branches[..at + 1])
     == without_branches(edits, branches[..at])
       .filter(made => not made.author.is_within(branches[at]))
 
-  if edits.last() is some(last) { cancels_add_up(edits[..edits.size - 1], branches, at) }
+  if edits.last() is some(last) { undos_add_up(edits[..edits.size - 1], branches, at) }
 }
 
 test "an attempt is within itself and its ancestors, and no others" {

@@ -2,7 +2,7 @@ type Party = Int where 0 <= it <= 2
 type Branch = Int where 1 <= it <= 6
 
 type Step =
-  | cancel(Party, Branch)
+  | add(Party, Branch)
   | crash(Party)
   | send(Party)
   | deliver(to: Party, age: u8)  // Any packet that was ever sent may arrive, any number of times.
@@ -18,7 +18,7 @@ test "a vault learns the same failures, in the same order, as if it read every p
   var packets = List<Sent>()
   for step in steps {
     match step {
-      :cancel(id, task) => {
+      :add(id, task) => {
         branch = Attempt.root().child(task, 1)
         model[id].push_unique(branch)
         vaults[id].add(branch)

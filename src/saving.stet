@@ -298,7 +298,7 @@ fn Worker.cancel_children(edit self, parent: Attempt, children: [Attempt], edit 
       if at < children.size { children.last() } else { none },
     )
 
-    proof cancels_add_up(old @vault.tentative, children, at)
+    proof undos_add_up(old @vault.tentative, children, at)
     @cancel_child(parent, child, edit out)
   }
 }
@@ -324,7 +324,7 @@ fn Worker.cancel_child(edit self, parent: Attempt, child: Attempt, edit out: Out
   prove identical(out.history, (old out.history).after_canceling(parent, child))
   prove every attempt, progress in @running { progress.agrees_with(out.history, @plan, attempt) }
   prove every attempt, status in @finished { @can_back(:status(attempt, status), out.history) }
-  @cancel(child, edit out)
+  @undo_branch(child, edit out)
 }
 
 // Returns the children that were called since the save and haven't failed, in the order called.

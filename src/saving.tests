@@ -264,7 +264,7 @@ test "a late request can't start an orphan on top of its successor's saved edits
     parser.parse(vaults + "change c on office\n try teeth on gears\n  edit pinion spur\n  save")
   var gears = Worker.new(Frozen.of(plan), 1, Patience {}), out = Outbox.new(0)
   (first, second) = (Attempt.root().child(1, 1), Attempt.root().child(1, 2))
-  gears.cancel(first, edit out)
+  gears.undo_branch(first, edit out)
   gears.run(second, edit out)
   gears.crash()
   gears.run(first, edit out)

@@ -96,7 +96,7 @@ pub fn run(plan: Plan, conditions: Conditions, patience: Patience) -> Outcome {
   // Every edit and every undo goes through these three, whose claims say what a failed branch or
   // going back restores.
   claim never uses Vault.revise except [Worker.revise]
-  claim never uses Vault.cancel except [Worker.cancel]
+  claim never uses Vault.undo_branch except [Worker.undo_branch]
   claim never uses Vault.retract except [Worker.go_back]
 
   run_watched(plan, conditions, patience, (_, _) => {})

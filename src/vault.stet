@@ -122,7 +122,7 @@ fn holds_all(held: [Edit], wanted: [Edit]) -> Bool {
 }
 
 // Undoes the edits of a failed branch and its descendants, saved or not, and returns them.
-pub fn Vault.cancel(edit self, branch: Attempt) -> List<Edit> {
+pub fn Vault.undo_branch(edit self, branch: Attempt) -> List<Edit> {
   claim @tentative == (old @tentative).filter(made => not made.author.is_within(branch))
   claim every made: Edit {
     @saved.has(made) == ((old @saved).has(made) and not made.author.is_within(branch))
@@ -161,7 +161,7 @@ pub fn Vault.retract(edit self, author: Attempt) -> List<Edit> {
   @index.remove(edit @tentative, 0, made => made.author == author and not @saved.has(made))
 }
 
-// While anything is saved here, the canceled branches are on disk too. An attempt that goes back
+// While anything is saved here, the known failures are on disk too. An attempt that goes back
 // has to pass that news on, and no late orphan may start on top of the saved edits.
 pub fn Vault.crash(edit self, has_save_points: Bool = false) {
   // It keeps every saved edit, in order, and no other.
@@ -193,8 +193,8 @@ pub fn Vault.expects(self, request: Request) -> Bool {
   }
 }
 
-// The vault's side of the commit. It must already have heard of the coordinator's canceled
-// branches.
+// The vault's side of the commit. It must already know of all the failures that the coordinator
+// does.
 pub fn Vault.answer(edit self, request: Request) -> Reply {
   require @expects(request)
 

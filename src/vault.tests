@@ -23,15 +23,15 @@ test "a failed branch restores its parent's tentative revision, and not the perm
   own = vault.revise(helical(), "sun", "helical")
   childs = vault.revise(helical().child(3, 1), "ring", "helical")
 
-  expect vault.cancel(helical()) == [own, childs]
+  expect vault.undo_branch(helical()) == [own, childs]
   expect vault.visible("sun") == Revision { number: 4, design: "hardened" }
   expect vault.visible("ring") == Revision { number: 7, design: "iron" }
   expect vault.revise(spur(), "sun", "spur").revision.number == 5
 }
 
-test "canceling a branch covers its descendants, but not its siblings or its next try" {
+test "a branch's failure covers its descendants, but not its siblings or its next try" {
   var vault = gears()
-  _ = vault.cancel(helical())
+  _ = vault.undo_branch(helical())
   expect vault.failures.covers(helical()) and vault.failures.covers(helical().child(3, 2))
   expect not vault.failures.covers(root()) and not vault.failures.covers(spur())
   expect not vault.failures.covers(root().child(1, 2))
@@ -127,7 +127,7 @@ test "a saved edit goes for good if its branch fails or the change aborts" {
   var vault = gears()
   expect vault.save([vault.revise(helical(), "sun", "helical")])
   vault.crash()
-  if each(true, false) { _ = vault.cancel(helical()) } else { _ = vault.answer(:abort) }
+  if each(true, false) { _ = vault.undo_branch(helical()) } else { _ = vault.answer(:abort) }
   vault.crash()
   expect vault.saved.is_empty() and vault.visible("sun") == gears().visible("sun")
 }

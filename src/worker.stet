@@ -1,7 +1,7 @@
 // The rules by which a vault runs subtransactions, retries their children and stops orphans.
 part saving
 
-import ./attempts { Attempt, Edit, Share, Try, cancels_add_up, without_branches }
+import ./attempts { Attempt, Edit, Share, Try, undos_add_up, without_branches }
 import ./known_failures { Bulletin }
 import ./outbox { Outbox }
 import ./plan { Millis, Plan }
@@ -105,7 +105,7 @@ spec fn Worker.is_truthful(self, history: History) -> Bool {
     }
 }
 
-// The message is true, and this vault knows all the canceled branches that go with it.
+// The message is true, and this vault knows all the failures that go with it.
 pub spec fn Worker.can_back(self, message: Message, history: History) -> Bool {
   history.backs(message, @vault.id, @vault.failures.bulletin)
 }
@@ -167,7 +167,7 @@ pub fn Worker.packet_for(self, to: Size, take message: Message) -> Packet {
   Packet { from: @vault.id, to, failures: @vault.failures.bulletin, message }
 }
 
-// Cancels each branch in a sender's bulletin, in order.
+// Undoes each branch in a sender's bulletin, in order.
 pub fn Worker.learn(edit self, sender: Size, bulletin: Bulletin, edit out: Outbox) {
   proved require @agrees_with(out.history), out.history.confirms(bulletin)
 
@@ -176,12 +176,12 @@ pub fn Worker.learn(edit self, sender: Size, bulletin: Bulletin, edit out: Outbo
 
   unheard = @vault.failures.unheard(sender, bulletin)
   if unheard.is_empty() { return }
-  for branch in unheard { @cancel(branch, edit out) }
+  for branch in unheard { @undo_branch(branch, edit out) }
   @vault.mark_heard(sender, bulletin)
 }
 
 // Stops whatever is running for a failed branch, and undoes the branch's edits.
-pub fn Worker.cancel(edit self, branch: Attempt, edit out: Outbox) {
+pub fn Worker.undo_branch(edit self, branch: Attempt, edit out: Outbox) {
   proved require @is_truthful(out.history), out.history.has_failed(branch)
 
   claim @is_truthful(out.history) and identical(out.history, old out.history)
@@ -202,7 +202,7 @@ pub fn Worker.cancel(edit self, branch: Attempt, edit out: Outbox) {
   if @vault.failures.has(branch) { return }
   @record_orphans(branch, edit out)
   @running.retain((attempt, _) => not attempt.is_within(branch))
-  for made in @vault.cancel(branch).reversed() { out.note(:undone(made)) }
+  for made in @vault.undo_branch(branch).reversed() { out.note(:undone(made)) }
 }
 
 // Whatever runs for this branch is about to be stopped. That's remembered, so that it can be told
@@ -454,7 +454,7 @@ fn Worker.give_up(edit self, parent: Attempt, failure: Failure, edit out: Outbox
 
   call = @running[parent].call.take() else panic("the parent is waiting")
   out.note(:gave_up(call.child, failure))
-  @cancel(call.child, edit out)
+  @undo_branch(call.child, edit out)
   prove @has_news_of_all_but(out.history, none)
 
   if failure is :lost | :erased(_) | :silent and call.tries < @patience.tries {
@@ -481,7 +481,7 @@ fn Worker.abandon(edit self, attempt: Attempt, failure: Failure, edit out: Outbo
 
   @running.swap_remove(attempt)
   out.note(:failed(attempt, failure))
-  @cancel(attempt, edit out)
+  @undo_branch(attempt, edit out)
   @finish(attempt, :failed(failure), edit out)
 }
 

@@ -94,7 +94,7 @@ test "a timer can't move a parent past the child that it's waiting for" {
 test "an orphan is stopped, and a late request can't start another" {
   var shafts = worker_on(1), out = Outbox.new(0)
   shafts.run(hollow(), edit out)
-  shafts.cancel(root(), edit out)
+  shafts.undo_branch(root(), edit out)
   expect out.effects.has(:note(:orphan_stopped(hollow()))) and shafts.vault.tentative.is_empty()
 
   _ = out.drain()

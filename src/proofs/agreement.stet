@@ -103,10 +103,10 @@ pub fn Cluster.revise(edit self, id: Size, author: Attempt, part: Str, design: S
   _ = @vaults[id].revise(author, part, design)
 }
 
-pub fn Cluster.cancel(edit self, id: Size, branch: Attempt) {
+pub fn Cluster.undo_branch(edit self, id: Size, branch: Attempt) {
   require id < @vaults.size
 
-  _ = @vaults[id].cancel(branch)
+  _ = @vaults[id].undo_branch(branch)
 }
 
 pub fn Cluster.save(edit self, id: Size, edits: [Edit]) {

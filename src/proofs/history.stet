@@ -10,7 +10,7 @@ pub spec data History {
   // What an attempt's own vault did with it.
   started: SpecSet<Attempt> = SpecSet(),
   succeeded: SpecSet<Attempt> = SpecSet(),
-  failed: SpecSet<Attempt> = SpecSet(),
+  failed_itself: SpecSet<Attempt> = SpecSet(),
   calls: SpecMap<Attempt, SpecSet<Try>> = SpecMap(),
   awaited: SpecMap<Attempt, Attempt> = SpecMap(),  // The child that it's waiting for.
   edits: SpecSet<Edit> = SpecSet(),
@@ -44,10 +44,10 @@ pub spec fn History.is_sound(self) -> Bool {
 spec fn History.is_sound_at(self, attempt: Attempt) -> Bool {
   (if @started.has(attempt) { @hosts.has(attempt) })
     and (if @calls.has(attempt) { @started.has(attempt) })
-    and (if @succeeded.has(attempt) or @failed.has(attempt) {
+    and (if @succeeded.has(attempt) or @failed_itself.has(attempt) {
       @started.has(attempt) and not @awaited.has(attempt)
     })
-    and not (@succeeded.has(attempt) and @failed.has(attempt))
+    and not (@succeeded.has(attempt) and @failed_itself.has(attempt))
     and (if @adopted.has(attempt) { @succeeded.has(attempt) and not @canceled.has(attempt) })
     and (if @canceled.has(attempt) { @hosts.has(attempt) and attempt.path.size > 1 })
     and if @awaited.get(attempt) is some(child) {
@@ -86,11 +86,12 @@ pub spec fn History.new(home: Size) -> History {
 }
 
 pub spec fn History.is_under_way(self, attempt: Attempt) -> Bool {
-  @started.has(attempt) and not @succeeded.has(attempt) and not @failed.has(attempt)
+  @started.has(attempt) and not @succeeded.has(attempt) and not @failed_itself.has(attempt)
 }
 
+// A vault can't tell these two apart, and needn't: it undoes the branch either way.
 pub spec fn History.has_failed(self, branch: Attempt) -> Bool {
-  @failed.has(branch) or @canceled.has(branch)
+  @failed_itself.has(branch) or @canceled.has(branch)
 }
 
 // It's under way, and isn't waiting for a child.
@@ -178,7 +179,7 @@ pub spec fn History.after(self, event: Event) -> History {
     :started(attempt) => History { ..self, started: @started.with_key(attempt) }
     :revised(made) => History { ..self, edits: @edits.with_key(made) }
     :succeeded(attempt) => History { ..self, succeeded: @succeeded.with_key(attempt) }
-    :failed(attempt, _) => History { ..self, failed: @failed.with_key(attempt) }
+    :failed(attempt, _) => History { ..self, failed_itself: @failed_itself.with_key(attempt) }
     :adopted(child) => @after_adopting(child.parent() else never, child)
     :went_back(attempt) if @awaited.get(attempt) is some(child) => @after_canceling(attempt, child)
     :gave_up(child, _) => @after_canceling(child.parent() else never, child)
@@ -223,7 +224,7 @@ pub spec fn History.vouches_for(self, attempt: Attempt, edits: [Edit]) -> Bool {
   @succeeded.has(attempt) and every made in edits { @has_reached(made, attempt) }
 }
 
-// The edit's author, or an ancestor, has failed or been canceled.
+// The edit's author, or an ancestor, has failed.
 pub spec fn History.has_doomed(self, made: Edit) -> Bool {
   any branch: Attempt { @has_failed(branch) and made.author.is_within(branch) }
 }
@@ -242,8 +243,8 @@ pub spec fn History.keeps_up(self, known: Bulletin, attempt: Attempt) -> Bool {
   }
 }
 
-// Whether a message to this vault tells the truth, and the canceled branches that come with it are
-// all that the work it leads to has to know.
+// Whether a message to this vault tells the truth, and the failures that come with it are all
+// that the work it leads to has to know.
 pub spec fn History.backs(self, message: Message, to: Size, known: Bulletin) -> Bool {
   match message {
     :run(attempt) =>
@@ -310,7 +311,7 @@ spec fn History.leads_to_at(self, later: History, vault: Size, attempt: Attempt)
     and (if is_elsewhere {
       later.started.has(attempt) == @started.has(attempt)
         and later.succeeded.has(attempt) == @succeeded.has(attempt)
-        and later.failed.has(attempt) == @failed.has(attempt)
+        and later.failed_itself.has(attempt) == @failed_itself.has(attempt)
         and identical(later.calls_of(attempt), @calls_of(attempt))
         and later.awaited.get(attempt) == @awaited.get(attempt)
     })
@@ -358,7 +359,7 @@ pub spec fn History.matches(self, events: [Event]) -> Bool {
     })
     and every event in events {
       match event {
-        :failed(attempt, _) => @failed.has(attempt)
+        :failed(attempt, _) => @failed_itself.has(attempt)
         :gave_up(child, _) => @canceled.has(child)
         else => true
       }

@@ -1,11 +1,11 @@
 // Proofs that a failed branch, or what going back undoes, leaves no trace in a vault. They're no
 // part of the command.
 // That a vault is told of the failure in time is the claim on `Worker.revise`.
-import ../attempts { Attempt, Edit, cancels_add_up, without_branches }
+import ../attempts { Attempt, Edit, undos_add_up, without_branches }
 import ../vault { Vault }
 
-// Whatever a branch and its descendants edit, canceling it shows each part as it was before.
-pub fn cancel_restores(before: Vault, branch: Attempt, work: [Edit], part: Str) -> Bool {
+// Whatever a branch and its descendants edit, undoing it shows each part as it was before.
+pub fn undoing_restores(before: Vault, branch: Attempt, work: [Edit], part: Str) -> Bool {
   require before.stage is :open, before.permanent.has(part)
   require every made in before.tentative { not made.author.is_within(branch) }
   require every made in work {
@@ -23,7 +23,7 @@ pub fn cancel_restores(before: Vault, branch: Attempt, work: [Edit], part: Str) 
     _ = after.revise(made.author, made.part, made.revision.design)
   }
 
-  _ = after.cancel(branch)
+  _ = after.undo_branch(branch)
   after.visible(part) == before.visible(part)
 }
 
@@ -73,8 +73,8 @@ pub fn going_back_restores(
   for at, child in children {
     invariant after.tentative == without_branches(retracted, children[..at])
 
-    proof cancels_add_up(retracted, children, at)
-    _ = after.cancel(child)
+    proof undos_add_up(retracted, children, at)
+    _ = after.undo_branch(child)
   }
 
   after.tentative == before.tentative.filter(made => not crashes or before.saved.has(made))
