@@ -29,13 +29,13 @@ pub fn Coordinator.new(vault_count: Size) -> Coordinator {
 }
 
 // The top of the change has succeeded, and these edits were handed up to it.
-pub fn Coordinator.succeed(edit self, surviving: [Edit]) {
+pub fn Coordinator.hear_success(edit self, surviving: [Edit]) {
   require @phase is :working
 
   @begin(:sweeping(surviving))
 }
 
-pub fn Coordinator.give_up(edit self) {
+pub fn Coordinator.hear_failure(edit self) {
   require @phase is :working
 
   @begin(:decided(:abort(:change_failed)))
@@ -71,7 +71,7 @@ pub fn Coordinator.request_for(self, vault: Size) -> Request? {
 }
 
 // Returns true if the reply began a new round. A reply to an earlier round is ignored.
-pub fn Coordinator.hear(edit self, vault: Size, reply: Reply) -> Bool {
+pub fn Coordinator.hear_reply(edit self, vault: Size, reply: Reply) -> Bool {
   require vault < @answered.size
 
   claim if old @phase is :decided(_) { @phase == old @phase }

@@ -101,7 +101,7 @@ fn check_giving_up(deeds: [Entry], standing: Standing, decides: Bool) {
   running = standing.running.filter(attempt => attempt != Attempt.root())
   expect orphans.size == running.size and Set.of(orphans) == running
 
-  var expected: List<Event> = [:deadline_passed]
+  var expected: List<Event> = [:gave_up_at_deadline]
   if decides { expected.push(:decided(:abort(:deadline_passed))) }
   for orphan in orphans { expected.push(:orphan_stopped(orphan)) }
   expected.push(:aborted)

@@ -138,7 +138,7 @@ fn Ledger.see_event(edit self, event: Event, vault: Size) {
     }
     :saved(attempt) => @see_save(attempt, vault)
     :went_back(attempt) => @see_setback(attempt, vault)
-    :gave_up(child, failure) => {
+    :canceled(child, failure) => {
       if failure is :undone { expect @to_cancel.remove(0) == child }
       @work[parent_of(child)].children.retain(each => each != child)
       @failed.add(child)
@@ -163,7 +163,7 @@ fn Ledger.see_event(edit self, event: Event, vault: Size) {
     :crashed => @see_crash(vault)
     :restarted => _ = @down.swap_remove(vault)
     :swept | :decided(_) => _ = @failed.add(Attempt.root())
-    :deadline_passed => {
+    :gave_up_at_deadline => {
       @failed.add(Attempt.root())
       if vault == @plan.home() { @running.swap_remove(Attempt.root()) }
       stopped = @interrupted.filter(each => @host_of(each) == vault)

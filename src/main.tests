@@ -506,7 +506,7 @@ test "the change goes back, and the children that it called since are undone" wi
   })
 }
 
-test "a child that goes back after its parent gave up is an orphan" with scenarios {
+test "a child that goes back after its parent timed out is an orphan" with scenarios {
   input = """
     vault office
       part assembly r12 gearbox

@@ -256,7 +256,7 @@ fn Model.tries_succeed(edit self, job: Job, edit parent: Course) -> Bool {
 fn Trial.faults(self) -> Map<Text, Failure> {
   var faults = Map<Text, Failure>()
   for entry in @outcome.log {
-    if entry.event is :gave_up(child, failure)
+    if entry.event is :canceled(child, failure)
         and failure is :lost | :erased(_) | :silent | :refused {
       faults[@label(child)] = failure
     }
@@ -267,7 +267,7 @@ fn Trial.faults(self) -> Map<Text, Failure> {
 
 fn Trial.model(self) -> Model {
   undone = @outcome.log.filter_map(entry => {
-    :gave_up(child, :undone) = entry.event else return none
+    :canceled(child, :undone) = entry.event else return none
     @label(child)
   })
 
@@ -511,8 +511,8 @@ test "the trials with saves reach every way to go back, and commits that follow"
       kind = match entry.event {
         :went_back(_) if log[at - 1].event is not :restarted => "back after a loss"
         :went_back(attempt) => if attempt == Attempt.root() { "top back" } else { "child back" }
-        :gave_up(_, :undone) => "undone"
-        :gave_up(_, :erased(_)) => "first save lost"
+        :canceled(_, :undone) => "undone"
+        :canceled(_, :erased(_)) => "first save lost"
         else => continue
       }
 

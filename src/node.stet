@@ -109,7 +109,7 @@ pub fn Node.receive(edit self, packet: Packet, edit out: Outbox) {
     }
     :reply(reply) => {
       edit coordinator = @coordinator else panic("only a coordinator gets replies")
-      if coordinator.hear(packet.from, reply) {
+      if coordinator.hear_reply(packet.from, reply) {
         @note_decision(edit out)
         _ = @send_requests(edit out)
       }
@@ -200,7 +200,7 @@ fn Node.give_up(edit self, edit out: Outbox) {
   if edit @coordinator is some(coordinator) { coordinator.pass_deadline() }
   gives_up = @worker.vault.gives_up_at_deadline(knows_of_abort: @coordinator?.has_aborted() == true)
 
-  if gives_up { out.note(:deadline_passed) }
+  if gives_up { out.note(:gave_up_at_deadline) }
   if was_undecided { @note_decision(edit out) }
   if gives_up { _ = @worker.answer(:abort, edit out) }
 }
@@ -217,8 +217,8 @@ fn Node.end_work(edit self, status: Status, edit out: Outbox) {
   if coordinator.phase is not :working { return }
   match status {
     :running => return
-    :succeeded(surviving) => coordinator.succeed(surviving)
-    :failed(_) => coordinator.give_up()
+    :succeeded(surviving) => coordinator.hear_success(surviving)
+    :failed(_) => coordinator.hear_failure()
   }
 
   @note_decision(edit out)

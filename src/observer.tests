@@ -49,7 +49,7 @@ pub fn Observer.see(edit self, turn: Scheduled, effects: [Effect]) {
       :note(:succeeded(attempt)) => @fates[attempt] = :succeeded
       :note(:failed(attempt, failure)) => @fates[attempt] = :failed(failure)
       :note(:orphan_stopped(attempt)) => @fates[attempt] = :failed(:refused)
-      :note(:gave_up(child, failure)) => @check_cause(child, failure, turn)
+      :note(:canceled(child, failure)) => @check_cause(child, failure, turn)
       :note(:crashed) => {
         @down.add(turn.vault)
         for attempt in @fates.keys() {
@@ -96,7 +96,7 @@ fn Observer.check_cause(self, child: Attempt, failure: Failure, turn: Scheduled)
     return
   }
 
-  // The parent kept asking for the whole timeout, and gave up within one more question's time.
+  // The parent kept asking for the whole timeout, and canceled within one more question's time.
   silence = @silences[child]
   expect silence.questions == 5
   expect @timeout <= turn.time - silence.since <= @timeout + @timeout / 5

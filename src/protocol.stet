@@ -53,15 +53,15 @@ pub type Event =
   | went_back(Attempt)
   | succeeded(Attempt)
   | failed(Attempt, Failure)
-  | adopted(child: Attempt)           // Its parent took over its edits.
-  | gave_up(child: Attempt, Failure)  // Its parent canceled it.
+  | adopted(child: Attempt)            // Its parent took over its edits.
+  | canceled(child: Attempt, Failure)  // Its parent canceled it.
   | orphan_stopped(Attempt)
   | undone(Edit)
   | swept
   | voted_yes
   | voted_no
   | decided(Decision)
-  | deadline_passed  // The vault gives up by itself.
+  | gave_up_at_deadline  // The vault aborts without being asked to.
   | committed
   | aborted
   | crashed

@@ -42,7 +42,7 @@ fn describe(plan: Plan, event: Event) -> Text {
     :succeeded(attempt) => "finishes {label(plan, attempt)}"
     :failed(attempt, failure) => "fails {label(plan, attempt)} ({explain(plan, attempt, failure)})"
     :adopted(child) => "takes over the edits of {label(plan, child)}"
-    :gave_up(child, failure) => "cancels {label(plan, child)} ({explain(plan, child, failure)})"
+    :canceled(child, failure) => "cancels {label(plan, child)} ({explain(plan, child, failure)})"
     :orphan_stopped(orphan) => "stops the orphan {label(plan, orphan)}"
     :undone(made) => "undoes {made.part} r{made.revision.number}"
     :swept => "has no orphans left, and takes no more work"
@@ -50,7 +50,7 @@ fn describe(plan: Plan, event: Event) -> Text {
     :voted_no => "votes no"
     :decided(:commit(_)) => "decides to commit"
     :decided(:abort(_)) => "decides to abort"
-    :deadline_passed => "gives up at the deadline"
+    :gave_up_at_deadline => "gives up at the deadline"
     :committed => "commits"
     :aborted => "aborts"
     :crashed => "crashes"
@@ -75,7 +75,7 @@ fn failure_rows(plan: Plan, outcome: Outcome) -> List<Row> {
   var rows = List<Row>()
   for entry in outcome.log {
     (attempt, failure) = match entry.event {
-      :gave_up(child, failure) => (child, failure)
+      :canceled(child, failure) => (child, failure)
       :failed(top, failure) if top == Attempt.root() => (top, failure)
       else => continue
     }

@@ -320,7 +320,7 @@ fn Worker.cancel_child(edit self, parent: Attempt, child: Attempt, edit out: Out
   // These steps make the proof many times quicker.
   prove child.parent() == parent
   proof out.history.cancel_takes_only_its_edits(parent, child)
-  out.note(:gave_up(child, :undone))
+  out.note(:canceled(child, :undone))
   prove identical(out.history, (old out.history).after_canceling(parent, child))
   prove every attempt, progress in @running { progress.agrees_with(out.history, @plan, attempt) }
   prove every attempt, status in @finished { @can_back(:status(attempt, status), out.history) }

@@ -62,7 +62,7 @@ test "a child is retried if its vault crashes after it finished, but before its 
   bore = Attempt.root().child(1, 1).child(2, 1)
   outcome = run_with("isolate housings at 500 for 5\ncrash housings at 505 for 5")
   expect outcome.time_of(2, :succeeded(bore)) == 502
-  expect outcome.time_of(1, :gave_up(bore, :lost)) is not none
+  expect outcome.time_of(1, :canceled(bore, :lost)) is not none
   expect outcome.decision is :commit(_) and outcome.revisions() == changed
 }
 
@@ -89,7 +89,7 @@ test "a child that a crash erased is retried, even if word that it failed got ou
   // canceled, and office's next question tells gears so, after its crash.
   outcome = run(plan, Conditions { seed: 97, max_delay: 60, loss: 30 }, Patience {})
   endings: List<(Int, Failure)> = outcome.log.filter_map(entry => {
-    :gave_up(child, failure) = entry.event else return none
+    :canceled(child, failure) = entry.event else return none
     (child.last_try().number, failure)
   })
 
@@ -176,21 +176,21 @@ test "a change that's decided just before the deadline commits everywhere, howev
   expect outcome.time_of(1, :committed) == decision_time + 1
   expect outcome.time_of(2, :committed) is some(time) and time > decision_time + 1000
   expect outcome.revisions() == changed
-  expect not outcome.log.any(entry => entry.event is :deadline_passed)
+  expect not outcome.log.any(entry => entry.event is :gave_up_at_deadline)
 }
 
 test "votes that arrive at the deadline are too late, and those who cast them hear of the abort" {
   outcome = run_until(decision_time)
   expect outcome.vaults.all(vault => outcome.time_of(vault.id, :voted_yes) is not none)
   expect outcome.events_from(decision_time, 0).map(it => it.1)
-    == [:deadline_passed, :decided(:abort(:deadline_passed)), :aborted]
+    == [:gave_up_at_deadline, :decided(:abort(:deadline_passed)), :aborted]
   expect outcome.events_from(decision_time, each(1, 2)) == [(decision_time + 1, :aborted)]
   expect outcome.revisions() == unchanged
 }
 
 test "a vault that has voted yes waits for a coordinator that's down at the deadline" {
   outcome = run_until(700, "crash gears at {decision_time} for 1000")
-  expect outcome.time_of(0, :deadline_passed) == decision_time + 1000
+  expect outcome.time_of(0, :gave_up_at_deadline) == decision_time + 1000
   expect outcome.events_from(decision_time, each(1, 2)) == [(decision_time + 1001, :aborted)]
   expect outcome.decision == :abort(:deadline_passed) and outcome.revisions() == unchanged
 }
@@ -199,7 +199,7 @@ test "the deadline comes before a restart or a crash in its millisecond" {
   expect run_until(61, "crash gears at 50 for 10").decision == :abort(:coordinator_crashed)
   expect run_until(60, "crash gears at 50 for 10").decision == :abort(:deadline_passed)
   expect run_until(50, "crash shafts at 50 for 10").events_from(50, 1) == [
-    (50, :deadline_passed),
+    (50, :gave_up_at_deadline),
     (50, :orphan_stopped(Attempt.root().child(1, 1))),
     (50, :aborted),
     (50, :crashed),
@@ -217,7 +217,7 @@ test "a change that has saved gives up once when its vault restarts, and doesn't
   expect outcome.time_of(0, :saved(Attempt.root())) is some(time) and time < 650
   expect outcome.events_from(700, 0) == [
     (750, :restarted),
-    (750, :deadline_passed),
+    (750, :gave_up_at_deadline),
     (750, :decided(:abort(:deadline_passed))),
     (750, :aborted),
     (800, :crashed),

@@ -10,7 +10,7 @@ import ./proofs/history { History, is_child, is_share }
 import ./protocol { Failure, Message, Packet, Receipt, SaveId, Status }
 import ./vault { Reply, Request, Vault, is_installed }
 
-// A parent asks after its child this many times, with no answer, before it gives up.
+// A parent asks after its child this many times, with no answer, before it cancels it.
 const probes_per_timeout = 5
 
 pub type Tries = u32 where it >= 1
@@ -366,7 +366,7 @@ fn Worker.revise(edit self, attempt: Attempt, part: Str, design: Str, edit out: 
 }
 
 // A child's status counts only while its parent is waiting for that very attempt. So a success
-// that arrives after the parent has given up hands nothing up.
+// that arrives after the parent has canceled it hands nothing up.
 pub fn Worker.hear(edit self, child: Attempt, status: Status, edit out: Outbox) {
   proved require @agrees_with(out.history), @can_back(:status(child, status), out.history)
 
@@ -383,7 +383,7 @@ pub fn Worker.hear(edit self, child: Attempt, status: Status, edit out: Outbox) 
       if edit @running[parent].last_save is some(point) { point.adopted_since.push(child) }
       @resume(parent, edit out)
     }
-    :failed(failure) => @give_up(parent, failure, edit out)
+    :failed(failure) => @cancel_call(parent, failure, edit out)
   }
 }
 
@@ -396,7 +396,7 @@ pub fn Worker.probe(edit self, child: Attempt, edit out: Outbox) {
 
   parent = @waiting_for(child) else return
   edit call = @running[parent].call else panic("the parent is waiting")
-  if call.unanswered == probes_per_timeout { return @give_up(parent, :silent, edit out) }
+  if call.unanswered == probes_per_timeout { return @cancel_call(parent, :silent, edit out) }
 
   call.unanswered += 1
   @send(@plan.task_of(child).vault, :run(child), edit out)
@@ -447,13 +447,13 @@ fn Worker.call(
 
 // Cancels the parent's child. A fault is worth another try, but a design that failed would only
 // fail again, so then the next alternative is called.
-fn Worker.give_up(edit self, parent: Attempt, failure: Failure, edit out: Outbox) {
+fn Worker.cancel_call(edit self, parent: Attempt, failure: Failure, edit out: Outbox) {
   proved require @agrees_with(out.history)
 
   claim @has_led(old out.history, out.history)
 
   call = @running[parent].call.take() else panic("the parent is waiting")
-  out.note(:gave_up(call.child, failure))
+  out.note(:canceled(call.child, failure))
   @undo_branch(call.child, edit out)
   prove @has_news_of_all_but(out.history, none)
 

@@ -140,16 +140,16 @@ pub fn Cluster.pass_deadline_at_vault(edit self, id: Size, is_home: Bool) {
 
 pub fn Cluster.pass_deadline_at_coordinator(edit self) { @coordinator.pass_deadline() }
 
-pub fn Cluster.succeed(edit self, surviving: [Edit]) {
+pub fn Cluster.end_in_success(edit self, surviving: [Edit]) {
   require @coordinator.phase is :working
 
-  @coordinator.succeed(surviving)
+  @coordinator.hear_success(surviving)
 }
 
-pub fn Cluster.give_up(edit self) {
+pub fn Cluster.end_in_failure(edit self) {
   require @coordinator.phase is :working
 
-  @coordinator.give_up()
+  @coordinator.hear_failure()
 }
 
 pub fn Cluster.send_request(edit self, to: Size) {
@@ -171,5 +171,5 @@ pub fn Cluster.deliver_request(edit self, index: Size) {
 pub fn Cluster.deliver_reply(edit self, index: Size) {
   require index < @replies.size
 
-  _ = @coordinator.hear(@replies[index].from, @replies[index].reply)
+  _ = @coordinator.hear_reply(@replies[index].from, @replies[index].reply)
 }

@@ -113,7 +113,7 @@ pub proof fn spreads_with_an_event(history: History, event: Event) {
   }
 
   // This covers the children that are undone when their parent goes back, too.
-  if event is :gave_up(child, _) {
+  if event is :canceled(child, _) {
     spreads_with_a_cancel(history, child.parent() else never, child)
   }
 }

@@ -164,8 +164,8 @@ pub spec fn History.allows(self, event: Event) -> Bool {
     :succeeded(attempt) | :failed(attempt, _) => @is_at_work(attempt)
     :adopted(child) => @is_awaited(child) and @succeeded.has(child)
     :went_back(attempt) => @is_under_way(attempt)
-    :gave_up(child, :undone) => child.parent() is some(parent) and @may_cancel(parent, child)
-    :gave_up(child, _) => @is_awaited(child)
+    :canceled(child, :undone) => child.parent() is some(parent) and @may_cancel(parent, child)
+    :canceled(child, _) => @is_awaited(child)
     else => true
   }
 }
@@ -182,7 +182,7 @@ pub spec fn History.after(self, event: Event) -> History {
     :failed(attempt, _) => History { ..self, failed_itself: @failed_itself.with_key(attempt) }
     :adopted(child) => @after_adopting(child.parent() else never, child)
     :went_back(attempt) if @awaited.get(attempt) is some(child) => @after_canceling(attempt, child)
-    :gave_up(child, _) => @after_canceling(child.parent() else never, child)
+    :canceled(child, _) => @after_canceling(child.parent() else never, child)
     else => self
   }
 }
@@ -360,7 +360,7 @@ pub spec fn History.matches(self, events: [Event]) -> Bool {
     and every event in events {
       match event {
         :failed(attempt, _) => @failed_itself.has(attempt)
-        :gave_up(child, _) => @canceled.has(child)
+        :canceled(child, _) => @canceled.has(child)
         else => true
       }
     }
@@ -374,7 +374,7 @@ pub spec fn may_be_permanent(made: Edit, events: [Event]) -> Bool {
       if made.author.is_within(branch) { events.has(:succeeded(branch)) }
     })
     and every event in events {
-      if event is :failed(branch, _) | :gave_up(branch, _) { not made.author.is_within(branch) }
+      if event is :failed(branch, _) | :canceled(branch, _) { not made.author.is_within(branch) }
     }
 }
 
