@@ -13,6 +13,14 @@ pub type Phase =
   | voting(surviving: List<Edit>)
   | decided(Decision)
 
+// Each thing that can move the coordinator on.
+pub type Cue =
+  | change_succeeded(surviving: [Edit])
+  | change_failed
+  | reply(vault: Size, Reply)
+  | deadline
+  | restart(is_past_deadline: Bool)
+
 pub type Coordinator {
   pub readonly phase: Phase = :working,
   pub readonly answered: List<Bool>,  // Whether each vault has answered in this round.
@@ -26,6 +34,23 @@ pub type Coordinator {
 
 pub fn Coordinator.new(vault_count: Size) -> Coordinator {
   Coordinator { answered: List.filled(vault_count, false) }
+}
+
+// Returns true if the cue began a new round, whose requests then have to be sent.
+pub fn Coordinator.follow(edit self, cue: Cue) -> Bool {
+  match cue {
+    :change_succeeded(surviving) if @phase is :working => @hear_success(surviving)
+    :change_failed if @phase is :working => @hear_failure()
+    :reply(vault, reply) => return @hear_reply(vault, reply)
+    :deadline if not @has_decided() => @pass_deadline()
+    :restart(is_past_deadline) => {
+      if is_past_deadline { @pass_deadline() }
+      @restart()
+    }
+    :change_succeeded(_) | :change_failed | :deadline => return false
+  }
+
+  true
 }
 
 // The top of the change has succeeded, and these edits were handed up to it.
@@ -44,6 +69,8 @@ pub fn Coordinator.hear_failure(edit self) {
 pub fn Coordinator.has_decided(self) -> Bool { @phase is :decided(_) }
 
 pub fn Coordinator.has_aborted(self) -> Bool { @phase is :decided(:abort(_)) }
+
+pub fn Coordinator.has_committed(self) -> Bool { @phase is :decided(:commit(_)) }
 
 // An undecided change aborts at the deadline, however many votes are in. A decision stands.
 pub fn Coordinator.pass_deadline(edit self) {

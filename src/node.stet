@@ -1,7 +1,7 @@
 // One server. It knows only its own state and the packets that reach it, and it has no clock: each
 // method takes one thing that happened, and adds to `out` what the node wants done.
 import ./attempts { Attempt }
-import ./coordinator { Coordinator }
+import ./coordinator { Coordinator, Cue }
 import ./outbox { Outbox }
 import ./plan { Millis, Plan }
 import ./proofs/history { History }
@@ -107,13 +107,7 @@ pub fn Node.receive(edit self, packet: Packet, edit out: Outbox) {
       reply = @worker.answer(request, edit out)
       @worker.send(packet.from, :reply(reply), edit out)
     }
-    :reply(reply) => {
-      edit coordinator = @coordinator else panic("only a coordinator gets replies")
-      if coordinator.hear_reply(packet.from, reply) {
-        @note_decision(edit out)
-        _ = @send_requests(edit out)
-      }
-    }
+    :reply(reply) => @coordinate(:reply(packet.from, reply), edit out)
   }
 
   // This step spares the prover a long search for why the surviving edits are still backed.
@@ -153,39 +147,27 @@ pub fn Node.restart(edit self, is_past_deadline: Bool, edit out: Outbox) {
   claim if is_past_deadline { @has_met_deadline(old self, old out.history, out.history) }
 
   out.note(:restarted)
-  if is_past_deadline { @give_up(edit out) }  // This leaves nothing to go back to a save.
+  if is_past_deadline { return @give_up(:restart(true), edit out) }
 
   change_goes_on = @worker.is_running(Attempt.root())
   @worker.restart(edit out)
-  if change_goes_on { return }
-
-  edit coordinator = @coordinator else return
-  had_decided = coordinator.has_decided()
-  coordinator.restart()
-  if not had_decided { @note_decision(edit out) }
-  @remind(edit out)
+  if @coordinator is not none and not change_goes_on { @coordinate(:restart(false), edit out) }
 }
 
-// The deadline comes while the node is up. An abort is announced like any other, since a vault that
-// has voted yes is waiting for it.
+// The deadline comes while the node is up.
 pub fn Node.pass_deadline(edit self, edit out: Outbox) {
   proved require @agrees_with(out.history)
 
   claim @has_led(old out.history, out.history)
   claim @has_met_deadline(old self, old out.history, out.history)
 
-  phase = copy @coordinator?.phase
-  @give_up(edit out)
-  match phase {
-    some(:working) => @remind(edit out)
-    some(:sweeping(_) | :voting(_)) => _ = @send_requests(edit out)  // A reminder is already due.
-    some(:decided(_)) | none => {}
-  }
+  @give_up(:deadline, edit out)
 }
 
-// Aborts as much as the deadline lets this node abort by itself. Doing so again changes nothing.
-fn Node.give_up(edit self, edit out: Outbox) {
-  proved require @agrees_with(out.history)
+// Aborts as much as the deadline lets this node abort by itself. That leaves nothing to go back to
+// a save, and a vault that has already given up doesn't do so again.
+fn Node.give_up(edit self, cue: Cue, edit out: Outbox) {
+  proved require @agrees_with(out.history), cue is :deadline | :restart(true)
 
   claim @agrees_with(out.history) and @has_met_deadline(old self, old out.history, out.history)
 
@@ -196,12 +178,13 @@ fn Node.give_up(edit self, edit out: Outbox) {
     identical(@worker, old @worker)
   }
 
-  was_undecided = @coordinator?.has_decided() == false
-  if edit @coordinator is some(coordinator) { coordinator.pass_deadline() }
-  gives_up = @worker.vault.gives_up_at_deadline(knows_of_abort: @coordinator?.has_aborted() == true)
+  // A coordinator that hasn't committed by now has aborted, or is about to.
+  knows_of_abort = @coordinator?.has_committed() == false
+  gives_up = @worker.vault.gives_up_at_deadline(knows_of_abort)
 
+  // The trace shows the vault giving up, then the decision, and then the vault's own abort.
   if gives_up { out.note(:gave_up_at_deadline) }
-  if was_undecided { @note_decision(edit out) }
+  if @coordinator is not none { @coordinate(cue, edit out) }
   if gives_up { _ = @worker.answer(:abort, edit out) }
 }
 
@@ -213,22 +196,36 @@ fn Node.end_work(edit self, status: Status, edit out: Outbox) {
   claim @has_led(old out.history, out.history)
   claim @stays_stopped(old self, old out.history, out.history)
 
-  edit coordinator = @coordinator else panic("the change reports to its coordinator")
-  if coordinator.phase is not :working { return }
   match status {
-    :running => return
-    :succeeded(surviving) => coordinator.hear_success(surviving)
-    :failed(_) => coordinator.hear_failure()
+    :running => {}
+    :succeeded(surviving) => @coordinate(:change_succeeded(surviving), edit out)
+    :failed(_) => @coordinate(:change_failed, edit out)
   }
-
-  @note_decision(edit out)
-  @remind(edit out)
 }
 
-fn Node.note_decision(self, edit out: Outbox) {
-  claim identical(out.history, old out.history)
+// Moves the coordinator on. This is the one place where a decision is noted and a round begins, so
+// every vault is told of every decision, whether or not it could find that out by its own clock.
+fn Node.coordinate(edit self, cue: Cue, edit out: Outbox) {
+  proved require @agrees_with(out.history)
+  proved require if cue is :change_succeeded(surviving) {
+    out.history.vouches_for(Attempt.root(), surviving)
+  }
 
-  if @coordinator?.phase is some(:decided(decision)) { out.note(:decided(decision)) }
+  claim @agrees_with(out.history) and identical(out.history, old out.history)
+  claim identical(@worker, old @worker) and @stays_stopped(old self, old out.history, out.history)
+  claim if cue is :deadline | :restart(true) and (old self).is_undecided() {
+    @coordinator?.phase is some(:decided(:abort(:deadline_passed)))
+  }
+
+  edit coordinator = @coordinator else panic("only the change's own vault coordinates")
+  had_decided = coordinator.has_decided()
+
+  // One reminder is kept going from the sweep on, unless a crash erases its timer.
+  is_reminder_due = coordinator.phase is :sweeping(_) | :voting(_) and cue is not :restart(_)
+
+  if not coordinator.follow(cue) { return }
+  if not had_decided and coordinator.phase is :decided(decision) { out.note(:decided(decision)) }
+  if is_reminder_due { _ = @send_requests(edit out) } else { @remind(edit out) }
 }
 
 // Keeps asking, through every round, until each vault has the outcome.
