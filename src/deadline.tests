@@ -7,8 +7,7 @@ import ./model { Trial, run_trial, run_under_watch }
 import ./plan { Outage }
 import ./protocol { Event }
 import ./report
-import ./simulation { Entry, Outcome }
-import ./worker { Deadline, Patience }
+import ./simulation { Deadline, Entry, Outcome }
 
 // How things stood on one vault when the deadline came.
 data Standing {
@@ -43,8 +42,7 @@ fn is_outage(entry: Entry) -> Bool { entry.event is :crashed | :restarted }
 
 // Returns a word on each vault's part in the run, and on the change's.
 fn check_deadline(trial: Trial, deadline: Deadline) -> List<Text> {
-  patience = Patience { ..trial.patience, deadline }
-  (outcome, _) = run_under_watch(trial.plan, trial.conditions, patience)
+  (outcome, _) = run_under_watch(trial.plan, trial.conditions, trial.patience, deadline)
   before = trial.outcome.log.filter(entry => entry.time < deadline)
   expect outcome.log.starts_with(before)
   expect outcome.log.filter(is_outage) == trial.outcome.log.filter(is_outage)

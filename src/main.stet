@@ -4,9 +4,9 @@ import io
 import system
 import ./network { Conditions, Delay, LossPercent, Percent }
 import ./parser
+import ./patience { Patience, Timeout, Tries }
 import ./report
-import ./simulation
-import ./worker { Deadline, Patience, Timeout, Tries }
+import ./simulation { Deadline }
 
 // Simulates a tree of nested transactions across vaults, and prints the surviving edits and the
 // part revisions. Exits with 0 if the change commits, and with 1 if it aborts.
@@ -58,8 +58,8 @@ fn main() -> u8 {
     duplicates: options.duplicates,
   }
 
-  patience = Patience { timeout: options.timeout, tries: options.tries, deadline: options.deadline }
-  outcome = simulation.run(plan, conditions, patience)
+  patience = Patience { timeout: options.timeout, tries: options.tries }
+  outcome = simulation.run(plan, conditions, patience, options.deadline)
   io.with_stdout(add => {
     if options.trace { add(report.timeline(plan, outcome) + "\n") }
     add(report.summary(plan, outcome))

@@ -8,10 +8,10 @@ import ./ledger { Ledger, Setback }
 import ./network { Conditions }
 import ./observer { Observer }
 import ./parser
+import ./patience { Patience }
 import ./plan { Plan }
 import ./protocol { Failure }
-import ./simulation { Outcome }
-import ./worker { Patience }
+import ./simulation { Deadline, Outcome }
 
 const vault_count = 3
 const parts_per_vault = 2
@@ -126,9 +126,10 @@ pub fn run_under_watch(
   plan: Plan,
   conditions: Conditions,
   patience: Patience,
+  deadline: Deadline? = none,
 ) -> (Outcome, Ledger) {
   var observer = Observer.new(plan, conditions, patience.timeout), ledger = Ledger.new(plan)
-  outcome = simulation.run_watched(plan, conditions, patience, (turn, effects) => {
+  outcome = simulation.run_watched(plan, conditions, patience, deadline, (turn, effects) => {
     observer.see(turn, effects)
     ledger.see(turn, effects)
   })

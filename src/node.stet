@@ -3,10 +3,11 @@
 import ./attempts { Attempt }
 import ./coordinator { Coordinator, Cue }
 import ./outbox { Outbox }
+import ./patience { Patience }
 import ./plan { Millis, Plan }
 import ./proofs/history { History }
 import ./protocol { Packet, Status, Timer }
-import ./worker { Patience, Worker }
+import ./worker { Worker }
 
 pub type Node {
   pub readonly worker: Worker,

@@ -1,5 +1,6 @@
 import ./network { Conditions }
 import ./parser
+import ./patience { Tries }
 import ./report
 import ./simulation
 

@@ -4,11 +4,16 @@ import ./coordinator { Decision }
 import ./network { Conditions, Network }
 import ./node { Node }
 import ./outbox { Outbox, events_in }
+import ./patience { Patience }
 import ./plan { Plan }
 import ./proofs/history { History, may_be_permanent, what_reaches_the_top_may_be_permanent }
 import ./protocol { Effect, Event, Packet, Timer }
 import ./vault { Vault, is_installed }
-import ./worker { Patience, Worker }
+import ./worker { Worker }
+
+// When the vaults give up on the whole change. A node has no clock, so it's only told that it's
+// time.
+pub type Deadline = Int where 1 <= it <= 4294967295
 
 pub data Outcome { decision: Decision, vaults: List<Vault>, log: List<Entry> }
 pub data Entry { time: Int, vault: Size, event: Event }
@@ -87,7 +92,12 @@ spec fn Simulation.runs(self, plan: Plan) -> Bool {
     and every machine in @machines { identical(machine.node.worker.plan, plan) }
 }
 
-pub fn run(plan: Plan, conditions: Conditions, patience: Patience) -> Outcome {
+pub fn run(
+  plan: Plan,
+  conditions: Conditions,
+  patience: Patience,
+  deadline: Deadline? = none,
+) -> Outcome {
   claim result.keeps_only_successes(plan)
 
   // Only these two put edits on disk, and their claims say which.
@@ -99,7 +109,7 @@ pub fn run(plan: Plan, conditions: Conditions, patience: Patience) -> Outcome {
   claim never uses Vault.undo_branch except [Worker.undo_branch]
   claim never uses Vault.retract except [Worker.go_back]
 
-  run_watched(plan, conditions, patience, (_, _) => {})
+  run_watched(plan, conditions, patience, deadline, (_, _) => {})
 }
 
 // Shows `watch` each thing that happens to a node, with what the node does about it.
@@ -107,6 +117,7 @@ pub fn run_watched(
   plan: Plan,
   conditions: Conditions,
   patience: Patience,
+  deadline: Deadline?,
   watch: fn(Scheduled, [Effect]),
 ) -> Outcome {
   claim result.keeps_only_successes(plan)
@@ -121,7 +132,7 @@ pub fn run_watched(
   }
 
   simulation.schedule(0, plan.home(), :begin)
-  if patience.deadline is some(time) {
+  if deadline is some(time) {
     for vault in 0..plan.vaults.size { simulation.schedule(time, vault, :deadline) }
   }
 

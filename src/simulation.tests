@@ -2,7 +2,6 @@ import tasks
 import ./attempts { Attempt }
 import ./parser
 import ./protocol { Failure }
-import ./worker { Deadline }
 
 // The change edits a gear, and then has the shafts vault run a child on the housings vault.
 const plan_text = """
@@ -26,8 +25,8 @@ const plan_text = """
 const unchanged: List<Text> = ["r3 spur", "r1 solid", "r7 cast"]
 const changed: List<Text> = ["r4 helical", "r2 hollow", "r8 bored"]
 
-fn run_with(outages: Str) -> Outcome {
-  run(parser.parse(plan_text + outages), Conditions { max_delay: 1 }, Patience {})
+fn run_with(outages: Str, deadline: Deadline? = none) -> Outcome {
+  run(parser.parse(plan_text + outages), Conditions { max_delay: 1 }, Patience {}, deadline)
 }
 
 fn Outcome.revisions(self) -> List<Text> {
@@ -157,11 +156,6 @@ test "a deep tree with an edit at each level runs in little memory" {
   expect revisions == ["r400 new"]
 }
 
-fn run_until(deadline: Int, outages: Str = "") -> Outcome {
-  patience = Patience { deadline: Deadline.of(deadline) else panic("it's in range") }
-  run(parser.parse(plan_text + outages), Conditions { max_delay: 1 }, patience)
-}
-
 fn Outcome.events_from(self, time: Int, vault: Size) -> List<(Int, Event)> {
   @log.filter(it => it.time >= time and it.vault == vault).map(it => (it.time, it.event))
 }
@@ -171,7 +165,7 @@ const decision_time = 608
 
 test "a change that's decided just before the deadline commits everywhere, however late" {
   outage = "{each("crash", "isolate")} housings at {decision_time} for 1000"
-  outcome = run_until(decision_time + 1, outage)
+  outcome = run_with(outage, deadline: decision_time + 1)
   expect outcome.time_of(0, :committed) == decision_time
   expect outcome.time_of(1, :committed) == decision_time + 1
   expect outcome.time_of(2, :committed) is some(time) and time > decision_time + 1000
@@ -180,7 +174,7 @@ test "a change that's decided just before the deadline commits everywhere, howev
 }
 
 test "votes that arrive at the deadline are too late, and those who cast them hear of the abort" {
-  outcome = run_until(decision_time)
+  outcome = run_with("", deadline: decision_time)
   expect outcome.vaults.all(vault => outcome.time_of(vault.id, :voted_yes) is not none)
   expect outcome.events_from(decision_time, 0).map(it => it.1)
     == [:gave_up_at_deadline, :decided(:abort(:deadline_passed)), :aborted]
@@ -189,16 +183,16 @@ test "votes that arrive at the deadline are too late, and those who cast them he
 }
 
 test "a vault that has voted yes waits for a coordinator that's down at the deadline" {
-  outcome = run_until(700, "crash gears at {decision_time} for 1000")
+  outcome = run_with("crash gears at {decision_time} for 1000", deadline: 700)
   expect outcome.time_of(0, :gave_up_at_deadline) == decision_time + 1000
   expect outcome.events_from(decision_time, each(1, 2)) == [(decision_time + 1001, :aborted)]
   expect outcome.decision == :abort(:deadline_passed) and outcome.revisions() == unchanged
 }
 
 test "the deadline comes before a restart or a crash in its millisecond" {
-  expect run_until(61, "crash gears at 50 for 10").decision == :abort(:coordinator_crashed)
-  expect run_until(60, "crash gears at 50 for 10").decision == :abort(:deadline_passed)
-  expect run_until(50, "crash shafts at 50 for 10").events_from(50, 1) == [
+  expect run_with("crash gears at 50 for 10", deadline: 61).decision == :abort(:coordinator_crashed)
+  expect run_with("crash gears at 50 for 10", deadline: 60).decision == :abort(:deadline_passed)
+  expect run_with("crash shafts at 50 for 10", deadline: 50).events_from(50, 1) == [
     (50, :gave_up_at_deadline),
     (50, :orphan_stopped(Attempt.root().child(1, 1))),
     (50, :aborted),
@@ -208,12 +202,15 @@ test "the deadline comes before a restart or a crash in its millisecond" {
 }
 
 test "a change that has saved gives up once when its vault restarts, and doesn't go back" {
-  outcome = run_until(700, """
-      save
-      work 500
-    crash gears at 650 for 100
-    crash gears at 800 for 10
-    """)
+  outcome = run_with(
+    """
+        save
+        work 500
+      crash gears at 650 for 100
+      crash gears at 800 for 10
+      """,
+    deadline: 700,
+  )
   expect outcome.time_of(0, :saved(Attempt.root())) is some(time) and time < 650
   expect outcome.events_from(700, 0) == [
     (750, :restarted),

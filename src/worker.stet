@@ -4,24 +4,12 @@ part saving
 import ./attempts { Attempt, Edit, Share, Try, undos_add_up, without_branches }
 import ./known_failures { Bulletin }
 import ./outbox { Outbox }
-import ./plan { Millis, Plan }
+import ./patience { Patience, probes_per_timeout }
+import ./plan { Plan }
 import ./proofs/failure_news { is_orphan, work_has_heard }
 import ./proofs/history { History, is_child, is_share }
 import ./protocol { Failure, Message, Packet, Receipt, SaveId, Status }
 import ./vault { Reply, Request, Vault, is_installed }
-
-// A parent asks after its child this many times, with no answer, before it cancels it.
-const probes_per_timeout = 5
-
-pub type Tries = u32 where it >= 1
-pub type Timeout = Millis where it >= 1
-pub type Deadline = Int where 1 <= it <= 4294967295
-
-// How long a parent waits on a silent vault, how often it tries a task that a fault has ended, and
-// when the vaults give up on the whole change.
-pub data Patience { timeout: Timeout = 200, tries: Tries = 3, deadline: Deadline? = none }
-
-pub fn Patience.resend_interval(self) -> Millis { @timeout.ceil_div(probes_per_timeout) }
 
 // A running attempt. Its edits are its own and those that its children have handed up, in order.
 data Progress {
