@@ -13,49 +13,6 @@ data SavePoint {
   adopted_since: List<Attempt> = [],
 }
 
-// Every edit that it covers has been written to disk. The children that going back would cancel
-// made none of the edits that it would keep, and all the others but the attempt's own.
-spec fn SavePoint.agrees_with(self, history: History, attempt: Attempt, edits: [Edit]) -> Bool {
-  @edit_count <= edits.size
-    and (every at in 0..@edit_count { history.written.has(edits[at]) })
-    and (every child in @adopted_since {
-      is_child(child, attempt)
-        and history.hosts.has(child)
-        and every at in 0..@edit_count { not edits[at].author.is_within(child) }
-    })
-    and every at in @edit_count..edits.size {
-      edits[at].author == attempt or edits[at].is_by_any(@adopted_since)
-    }
-}
-
-// A vault leaves a save's list only once it has written its share.
-spec fn Progress.saves_agree_with(self, history: History, attempt: Attempt) -> Bool {
-  (every id: SaveId {
-    if history.saves.has(id) and id.attempt == attempt { id.number <= @saves_begun }
-  })
-    and if @saving is some(saving) {
-      history.saves.get(SaveId { attempt, number: saving.number }) is some(edits)
-        and @saved_count() <= @edits.size
-        and edits == @edits[@saved_count()..]
-        and (every vault, share in saving.unconfirmed { is_share(share, edits, vault) })
-        and every made in edits {
-          history.written.has(made)
-            or saving.unconfirmed.has(made.vault)
-            or history.hosts.get(attempt) == made.vault
-        }
-    }
-}
-
-// Whatever crashes come, an edit that this vault has written stays on its disk, until its branch
-// fails or the vault votes or aborts.
-pub spec fn Worker.keeps_saved_edits(self, history: History) -> Bool {
-  every made: Edit {
-    if history.written.has(made) and made.vault == @vault.id and @vault.stage is :open | :swept {
-      @vault.saved.has(made) or history.has_doomed(made)
-    }
-  }
-}
-
 fn Progress.saved_count(self) -> Size { @last_save?.edit_count else 0 }
 
 // The children that it has called since its last save, and hasn't seen fail.

@@ -1,5 +1,5 @@
 // The rules by which a vault runs subtransactions, retries their children and stops orphans.
-part saving
+part saving, proofs/worker_facts
 
 import ./attempts { Attempt, Edit, Share, Try, undos_add_up, without_branches }
 import ./known_failures { Bulletin }
@@ -57,84 +57,6 @@ pub type Worker {
     identical(@vault.permanent, @plan.vaults[@vault.id].parts)
   }
   claim every method { identical(@plan, old @plan) and @vault.id == old @vault.id }
-
-// All that this worker holds is true of the run's history, and its vault knows of every canceled
-// branch that its attempts have been told of.
-pub spec fn Worker.agrees_with(self, history: History) -> Bool {
-  @is_truthful(history) and @has_news_of_all_but(history, none)
-}
-
-// There's an exception only while an attempt goes back. In the history, that cancels the awaited
-// child at once, but its vault hears of that one last.
-spec fn Worker.has_news_of_all_but(self, history: History, awaited: Attempt?) -> Bool {
-  every attempt, _ in @running {
-    every branch: Attempt {
-      if history.news_of(attempt).has(branch) { @vault.failures.has(branch) or awaited == branch }
-    }
-  }
-}
-
-spec fn Worker.is_truthful(self, history: History) -> Bool {
-  (every branch: Attempt {
-    if @vault.failures.has(branch) { history.has_failed(branch) }
-  })
-    and @keeps_saved_edits(history)
-    and (every attempt: Attempt {
-      if history.started.has(attempt) and history.hosts.get(attempt) == @vault.id {
-        @started.has(attempt)
-      }
-    })
-    and (every attempt, progress in @running {
-      history.hosts.get(attempt) == @vault.id and progress.agrees_with(history, @plan, attempt)
-    })
-    and (every attempt, status in @finished { @can_back(:status(attempt, status), history) })
-    and if @vault.stage is :prepared(edits) | :committed(edits) {
-      history.vouches_for(Attempt.root(), edits)
-    }
-}
-
-// The message is true, and this vault knows all the failures that go with it.
-pub spec fn Worker.can_back(self, message: Message, history: History) -> Bool {
-  history.backs(message, @vault.id, @vault.failures.bulletin)
-}
-
-spec fn Progress.agrees_with(self, history: History, plan: Plan, attempt: Attempt) -> Bool {
-  history.is_under_way(attempt)
-    and (every made in @edits { history.has_reached(made, attempt) })
-    and (every called: Try {
-      if history.calls_of(attempt).has(called) {
-        called.number <= (@call_counts.get(called.task) else 0)
-      }
-    })
-    and (if @last_save is some(point) { point.agrees_with(history, attempt, @edits) })
-    and @saves_agree_with(history, attempt)
-    and if @call is some(call) {
-      history.awaited.get(attempt) == call.child
-        and history.hosts.get(call.child) == plan.tasks.get(call.child.last_try().task)?.vault
-        and @saving is none
-    } else {
-      not history.awaited.has(attempt)
-    }
-}
-
-// The history has gone from `before` to `now` by this worker's doing alone, and it still agrees.
-pub spec fn Worker.has_led(self, before: History, now: History) -> Bool {
-  before.leads_to(now, @vault.id) and @agrees_with(now)
-}
-
-// If its vault was closed to work, nothing has started, edited, saved, called a child or ended.
-spec fn Worker.is_idle_if_closed(self, earlier: Worker, before: History, now: History) -> Bool {
-  earlier.vault.stage is :open or (@vault.stage == earlier.vault.stage and identical(now, before))
-}
-
-// No other vault's work makes a worker wrong.
-pub proof fn Worker.still_agrees(self, before: History, now: History, other: Size) {
-  require before.is_sound(), @agrees_with(before), before.leads_to(now, other), other != @vault.id
-
-  claim @agrees_with(now)
-
-  before.keeps_what_was_handed_up(now, other)
-}
 
 pub fn Worker.new(plan: Frozen<Plan>, id: Size, patience: Patience) -> Worker {
   claim identical(result.plan, plan) and result.vault.id == id
