@@ -1,5 +1,5 @@
 // The rules by which a vault runs subtransactions, retries their children and stops orphans.
-part saving, proofs/worker_facts
+part saving, going_back, proofs/worker_facts
 
 import ./attempts { Attempt, Edit, Share, Try, undos_add_up, without_branches }
 import ./known_failures { Bulletin }
