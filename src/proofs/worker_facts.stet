@@ -18,10 +18,10 @@ spec fn Worker.has_news_of_all_but(self, history: History, awaited: Attempt?) ->
 }
 
 spec fn Worker.is_truthful(self, history: History) -> Bool {
-  (every branch: Attempt {
-    if @vault.failures.has(branch) { history.has_failed(branch) }
-  })
-    and @keeps_saved_edits(history)
+  @keeps_saved_edits(history)
+    and (every branch: Attempt {
+      if @vault.failures.has(branch) { history.has_failed(branch) }
+    })
     and (every attempt: Attempt {
       if history.started.has(attempt) and history.hosts.get(attempt) == @vault.id {
         @started.has(attempt)
