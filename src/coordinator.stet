@@ -10,7 +10,7 @@ pub type AbortReason = change_failed | coordinator_crashed | voted_no(vault: Siz
 pub type Phase =
   | working
   | sweeping(surviving: List<Edit>)
-  | voting(surviving: List<Edit>)
+  | voting(surviving: List<Edit>, shares: List<Share>)  // Each vault is asked about its share.
   | decided(Decision)
 
 // Each thing that can move the coordinator on.
@@ -24,13 +24,19 @@ pub type Cue =
 pub type Coordinator {
   pub readonly phase: Phase = :working,
   pub readonly answered: List<Bool>,  // Whether each vault has answered in this round.
-  shares: List<Share> = [],           // What each vault is asked to vote on.
 }
-  claim if @phase is :voting(surviving) {
-    @shares.size == @answered.size and every vault, share in @shares {
+  claim has_right_shares(@phase, @answered.size)
+
+// In the vote, each vault's share is just its own surviving edits, in order.
+spec fn has_right_shares(phase: Phase, vault_count: Size) -> Bool {
+  if phase is :voting(surviving, shares) {
+    shares.size == vault_count and every vault, share in shares {
       share.value == surviving.filter(made => made.vault == vault)
     }
+  } else {
+    true
   }
+}
 
 pub fn Coordinator.new(vault_count: Size) -> Coordinator {
   Coordinator { answered: List.filled(vault_count, false) }
@@ -91,7 +97,7 @@ pub fn Coordinator.request_for(self, vault: Size) -> Request? {
   match @phase {
     :working => none
     :sweeping(_) => :sweep
-    :voting(_) => :prepare(@shares[vault])
+    :voting(_, shares) => :prepare(shares[vault])
     :decided(:commit(_)) => :commit
     :decided(:abort(_)) => :abort
   }
@@ -107,14 +113,14 @@ pub fn Coordinator.hear_reply(edit self, vault: Size, reply: Reply) -> Bool {
     :sweeping(surviving) if reply is :swept => {
       @answered[vault] = true
       if @answered.has(false) { return false }
-      @begin(:voting(surviving))
+      @begin(:voting(surviving, shares_of(surviving, @answered.size)))
     }
-    :voting(surviving) if reply is :yes => {
+    :voting(surviving, _) if reply is :yes => {
       @answered[vault] = true
       if @answered.has(false) { return false }
       @begin(:decided(:commit(surviving)))
     }
-    :voting(_) if reply is :no => @begin(:decided(:abort(:voted_no(vault))))
+    :voting(_, _) if reply is :no => @begin(:decided(:abort(:voted_no(vault))))
     :decided(_) if reply is :done => {
       @answered[vault] = true
       return false
@@ -134,12 +140,12 @@ pub fn Coordinator.restart(edit self) {
 }
 
 fn Coordinator.begin(edit self, take phase: Phase) {
-  if phase is :voting(surviving) {
-    @shares = List.filled_by(@answered.size, vault => {
-      Frozen.of(surviving.filter(made => made.vault == vault))
-    })
-  }
+  proved require has_right_shares(phase, @answered.size)
 
   @phase = phase
   @answered = List.filled(@answered.size, false)
+}
+
+fn shares_of(surviving: [Edit], vault_count: Size) -> List<Share> {
+  List.filled_by(vault_count, vault => Frozen.of(surviving.filter(made => made.vault == vault)))
 }

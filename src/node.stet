@@ -32,7 +32,7 @@ pub spec fn Node.id(self) -> Size { @worker.vault.id }
 pub spec fn Node.agrees_with(self, history: History) -> Bool {
   @worker.agrees_with(history)
     and if @coordinator?.phase
-        is some(:sweeping(edits) | :voting(edits) | :decided(:commit(edits))) {
+        is some(:sweeping(edits) | :voting(edits, _) | :decided(:commit(edits))) {
           history.vouches_for(Attempt.root(), edits)
         }
 }
@@ -43,7 +43,7 @@ pub spec fn Node.has_led(self, before: History, now: History) -> Bool {
 }
 
 pub spec fn Node.is_undecided(self) -> Bool {
-  @coordinator?.phase is some(:working | :sweeping(_) | :voting(_))
+  @coordinator?.phase is some(:working | :sweeping(_) | :voting(_, _))
 }
 
 // Its vault has the outcome, or has voted yes and waits for it. If it coordinates, it has decided.
@@ -222,7 +222,7 @@ fn Node.coordinate(edit self, cue: Cue, edit out: Outbox) {
   had_decided = coordinator.has_decided()
 
   // One reminder is kept going from the sweep on, unless a crash erases its timer.
-  is_reminder_due = coordinator.phase is :sweeping(_) | :voting(_) and cue is not :restart(_)
+  is_reminder_due = coordinator.phase is :sweeping(_) | :voting(_, _) and cue is not :restart(_)
 
   if not coordinator.follow(cue) { return }
   if not had_decided and coordinator.phase is :decided(decision) { out.note(:decided(decision)) }

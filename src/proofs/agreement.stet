@@ -41,7 +41,7 @@ spec fn keeps_step(phase: Phase, has_answered: Bool, id: Size, stage: Stage) -> 
   match phase {
     :working => stage is :open | :aborted
     :sweeping(_) => stage is :swept | :aborted or (stage is :open and not has_answered)
-    :voting(surviving) => match stage {
+    :voting(surviving, _) => match stage {
       :prepared(edits) => is_share(edits, surviving, id)
       :swept | :aborted => not has_answered
       :open | :committed(_) => false
@@ -62,8 +62,8 @@ spec fn is_share(edits: [Edit], surviving: [Edit], id: Size) -> Bool {
 spec fn is_justified(sent: SentRequest, phase: Phase) -> Bool {
   match sent.request {
     :sweep => phase is not :working
-    :prepare(needed) =>
-      phase is :decided(_) or (phase is :voting(surviving) and is_share(needed, surviving, sent.to))
+    :prepare(needed) => phase is :decided(_)
+      or (phase is :voting(surviving, _) and is_share(needed, surviving, sent.to))
     :commit => phase is :decided(:commit(_))
     :abort => phase is :decided(:abort(_))
   }
