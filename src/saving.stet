@@ -131,7 +131,10 @@ fn Worker.complete_save(edit self, attempt: Attempt, edit out: Outbox) {
 fn Progress.shares(self) -> Map<Size, Share> {
   proved require @saved_count() <= @edits.size
 
-  claim every vault, share in result { is_share(share, @edits[@saved_count()..], vault) }
+  claim every vault, share in result {
+    is_share_in_any_order(share, @edits[@saved_count()..], vault)
+  }
+
   claim every made in @edits[@saved_count()..] { result.has(made.vault) }
 
   var shares = Map<Size, Share>()
@@ -145,7 +148,7 @@ fn Progress.shares(self) -> Map<Size, Share> {
 
   unsaved = @edits[@saved_count()..]
   for at, made in unsaved {
-    invariant every vault, share in shares { is_share(share, unsaved[..at], vault) }
+    invariant every vault, share in shares { is_share_in_any_order(share, unsaved[..at], vault) }
     invariant every done in unsaved[..at] { shares.has(done.vault) }
 
     shares.get_or_insert_by(made.vault, () => Frozen.of([])).edit_value(share => share.push(made))

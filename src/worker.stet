@@ -11,7 +11,7 @@ import ./outbox { Outbox }
 import ./patience { Patience, probes_per_timeout }
 import ./plan { Plan }
 import ./proofs/failure_news { is_orphan, work_has_heard }
-import ./proofs/history { History, is_child, is_share }
+import ./proofs/history { History, is_child, is_share_in_any_order }
 import ./protocol { Failure, Message, Packet, Receipt, SaveId, Status }
 import ./vault { Reply, Request, Vault, is_installed }
 

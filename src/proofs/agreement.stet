@@ -42,20 +42,21 @@ spec fn keeps_step(phase: Phase, has_answered: Bool, id: Size, stage: Stage) -> 
     :working => stage is :open | :aborted
     :sweeping(_) => stage is :swept | :aborted or (stage is :open and not has_answered)
     :voting(surviving, _) => match stage {
-      :prepared(edits) => is_share(edits, surviving, id)
+      :prepared(edits) => is_share_in_order(edits, surviving, id)
       :swept | :aborted => not has_answered
       :open | :committed(_) => false
     }
     :decided(:commit(surviving)) => match stage {
-      :prepared(edits) => is_share(edits, surviving, id) and not has_answered
-      :committed(edits) => is_share(edits, surviving, id)
+      :prepared(edits) => is_share_in_order(edits, surviving, id) and not has_answered
+      :committed(edits) => is_share_in_order(edits, surviving, id)
       :open | :swept | :aborted => false
     }
     :decided(:abort(_)) => stage is not :committed(_)
   }
 }
 
-spec fn is_share(edits: [Edit], surviving: [Edit], id: Size) -> Bool {
+// A commit installs each part's last edit, so here their order matters.
+spec fn is_share_in_order(edits: [Edit], surviving: [Edit], id: Size) -> Bool {
   edits == surviving.filter(made => made.vault == id)
 }
 
@@ -63,7 +64,7 @@ spec fn is_justified(sent: SentRequest, phase: Phase) -> Bool {
   match sent.request {
     :sweep => phase is not :working
     :prepare(needed) => phase is :decided(_)
-      or (phase is :voting(surviving, _) and is_share(needed, surviving, sent.to))
+      or (phase is :voting(surviving, _) and is_share_in_order(needed, surviving, sent.to))
     :commit => phase is :decided(:commit(_))
     :abort => phase is :decided(:abort(_))
   }

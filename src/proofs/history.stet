@@ -140,8 +140,9 @@ spec fn with_all(known: SpecSet<Edit>, edits: [Edit]) -> SpecSet<Edit> {
   with_all(known, edits[..edits.size - 1]).with_key(last)
 }
 
-// `share` has those of the edits that are on this vault, and no others.
-pub spec fn is_share(share: [Edit], edits: [Edit], vault: Size) -> Bool {
+// `share` has those of the edits that are on this vault, and no others. That's all that a save
+// needs, since it puts a set of edits on disk.
+pub spec fn is_share_in_any_order(share: [Edit], edits: [Edit], vault: Size) -> Bool {
   (every made in share { made.vault == vault and edits.has(made) }) and every made in edits {
     if made.vault == vault { share.has(made) }
   }
@@ -251,7 +252,7 @@ pub spec fn History.backs(self, message: Message, to: Size, known: Bulletin) -> 
       @hosts.get(attempt) == to and (@started.has(attempt) or @keeps_up(known, attempt))
     :status(attempt, :succeeded(edits)) =>
       @vouches_for(attempt, edits) and @keeps_up(known, attempt)
-    :save(id, share) => @saves.get(id) is some(edits) and is_share(share, edits, to)
+    :save(id, share) => @saves.get(id) is some(edits) and is_share_in_any_order(share, edits, to)
     :request(:prepare(needed)) => @vouches_for(Attempt.root(), needed)
     else => true
   }

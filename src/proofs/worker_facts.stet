@@ -94,7 +94,9 @@ spec fn Progress.saves_agree_with(self, history: History, attempt: Attempt) -> B
       history.saves.get(SaveId { attempt, number: saving.number }) is some(edits)
         and @saved_count() <= @edits.size
         and edits == @edits[@saved_count()..]
-        and (every vault, share in saving.unconfirmed { is_share(share, edits, vault) })
+        and (every vault, share in saving.unconfirmed {
+          is_share_in_any_order(share, edits, vault)
+        })
         and every made in edits {
           history.written.has(made)
             or saving.unconfirmed.has(made.vault)
