@@ -45,8 +45,11 @@ pub fn EditIndex.find_latest(self, edits: [Edit], part: Str) -> Size? {
   @latest.get(part)
 }
 
-// How many of the first edits are sure not to be this branch's. Tasks run in rising order, so
-// that's all that were made before it began.
+// How many of the first edits are sure not to be this branch's. A failure is quick only if that's
+// all that were made before the branch began, so tasks have to run in rising order.
+//
+// `Plan.is_ordered` claims that of siblings. It holds for their descendants too, because the parser
+// numbers tasks in the order of their lines, but that part is only tested.
 pub fn EditIndex.count_before(self, edits: [Edit], branch: Attempt) -> Size {
   proved require @describes(edits)
 

@@ -34,8 +34,8 @@ pub fn Plan.task_of(self, attempt: Attempt) -> read Task { @tasks[attempt.last_t
 // The vault that runs the top of the change, and coordinates its commit.
 pub fn Plan.home(self) -> Size { @tasks[0].vault }
 
-// Each task calls its children in rising order. So it never names one twice, and a child's number
-// rises only when it's retried or its parent goes back.
+// Each task calls its children in rising order. The parser claims this, though no proof needs it:
+// `EditIndex.count_before` is right for any order, but quick only for this one.
 pub spec fn Plan.is_ordered(self) -> Bool {
   every task in @tasks {
     every at, step in task.steps {
