@@ -253,6 +253,15 @@ pub fn Worker.hear(edit self, child: Attempt, status: Status, edit out: Outbox) 
       @running[parent].call = none
       @running[parent].edits.extend(edits)
       if edit @running[parent].last_save is some(point) { point.adopted_since.push(child) }
+
+      // These steps spare the prover a long search.
+      prove @running[parent].agrees_with(out.history, @plan, parent)
+      prove every attempt, progress in @running {
+        progress.agrees_with(out.history, @plan, attempt)
+      }
+
+      prove every attempt, ending in @finished { @can_back(:status(attempt, ending), out.history) }
+      prove @has_news_of_all_but(out.history, none)
       @resume(parent, edit out)
     }
     :failed(failure) => @cancel_call(parent, failure, edit out)
@@ -319,8 +328,19 @@ pub fn Worker.undo_branch(edit self, branch: Attempt, edit out: Outbox) {
 
   if @vault.failures.has(branch) { return }
   @record_orphans(branch, edit out)
+  spec before = self
   @running.retain((attempt, _) => not attempt.is_within(branch))
-  for made in @vault.undo_branch(branch).reversed() { out.note(:undone(made)) }
+  undone = @vault.undo_branch(branch)
+
+  // These steps spare the prover a long search.
+  proof before.still_backs_results(self, out.history)
+  prove every attempt, progress in @running { progress.agrees_with(out.history, @plan, attempt) }
+  prove @is_truthful(out.history)
+  for made in undone.reversed() {
+    invariant identical(out.history, old out.history)
+
+    out.note(:undone(made))
+  }
 }
 
 // Whatever runs for this branch is about to be stopped. That's remembered, so that it can be told

@@ -123,3 +123,16 @@ pub proof fn Worker.still_agrees(self, before: History, now: History, other: Siz
 
   before.keeps_what_was_handed_up(now, other)
 }
+
+// Learning of more failures takes nothing from what a vault can say of its finished attempts.
+proof fn Worker.still_backs_results(self, later: Worker, history: History) {
+  require every attempt, status in @finished { @can_back(:status(attempt, status), history) }
+  require identical(later.finished, @finished),
+    every branch: Attempt {
+      if @vault.failures.has(branch) { later.vault.failures.has(branch) }
+    }
+
+  claim every attempt, status in later.finished {
+    later.can_back(:status(attempt, status), history)
+  }
+}
