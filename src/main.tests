@@ -1,5 +1,6 @@
 // These tests run the real main on a simulated machine.
 import server/scenarios { CommandResult, run_command }
+import ./helpers { bare_office, gears, housings, office }
 
 const gearbox: [u8] = embed "../examples/gearbox.plan"
 const lost_work: [u8] = embed "../examples/lost-work.plan"
@@ -55,6 +56,13 @@ fn with_tool(scene: fn()) {
   })
 }
 
+// Runs the command once, with this plan on its standard input.
+pub fn run_tool(arguments: Str, input: Str = "") -> CommandResult {
+  var result = CommandResult {}
+  with_tool(() => { result = run_command(arguments, input: input) })
+  result
+}
+
 fn first_line(result: CommandResult) -> Text { result.stdout.cut('\n').0 }
 
 fn refusal(message: Str) -> CommandResult {
@@ -62,27 +70,21 @@ fn refusal(message: Str) -> CommandResult {
 }
 
 test "the examples" with scenarios {
-  with_tool(() => {
-    expect run_command("gearbox") == CommandResult { stdout: gearbox_report }
-    expect run_command("lost-work") == CommandResult { exit_code: 1, stdout: lost_work_report }
-  })
+  expect run_tool("gearbox") == CommandResult { stdout: gearbox_report }
+  expect run_tool("lost-work") == CommandResult { exit_code: 1, stdout: lost_work_report }
 }
 
 test "each reason to abort is told" with scenarios {
-  with_tool(() => {
-    rejected = run_command("", input: "vault v\nchange c on v\n  reject too heavy")
-    expect rejected.exit_code == 1 and first_line(rejected) == "c aborted: the change failed"
-    expect rejected.stdout.contains("  c  rejected: too heavy\n")
+  rejected = run_tool("", "vault v\nchange c on v\n  reject too heavy")
+  expect rejected.exit_code == 1 and first_line(rejected) == "c aborted: the change failed"
+  expect rejected.stdout.contains("  c  rejected: too heavy\n")
 
-    crashed = run_command("", input: "vault v\nchange c on v\n  work 9\ncrash v at 5 for 1")
-    expect first_line(crashed) == "c aborted: v crashed before it had decided"
-  })
+  crashed = run_tool("", "vault v\nchange c on v\n  work 9\ncrash v at 5 for 1")
+  expect first_line(crashed) == "c aborted: v crashed before it had decided"
 }
 
 // The change's own vault isn't the first, a failure is nested, and an edit keeps its design.
-const troubled = """
-  vault gears
-    part pinion r3 spur
+const troubled = gears + """
   vault shafts
   vault office
   change gearbox on office
@@ -123,21 +125,16 @@ test "every failure and orphan is reported, and the right vault is named" with s
 
   stdout = "gearbox {verdict}\n\n{troubles}\nSurviving edits:{edits}\n\n"
     + "Part revisions:\n  gears  pinion  {revision}  spur\n"
-  with_tool(() => {
-    expect run_command("--delay 1 --tries 1", input: troubled + crash)
-      == CommandResult { exit_code, stdout }
-  })
+  expect run_tool("--delay 1 --tries 1", troubled + crash) == CommandResult { exit_code, stdout }
 }
 
 test "the options reach the nodes and the network" with scenarios {
-  with_tool(() => {
-    expect run_command("gearbox --tries 1").exit_code == 1
-    expect run_command("gearbox --timeout 5").stdout.contains("no answer from")
-    expect run_command("gearbox --loss 99").stdout.contains("no answer from")
-    expect run_command("gearbox --delay 9000").stdout.contains("no answer from")
-    expect run_command("gearbox --seed 2").stdout != gearbox_report
-    expect run_command("gearbox --duplicates 100").stdout != gearbox_report
-  })
+  expect run_tool("gearbox --tries 1").exit_code == 1
+  expect run_tool("gearbox --timeout 5").stdout.contains("no answer from")
+  expect run_tool("gearbox --loss 99").stdout.contains("no answer from")
+  expect run_tool("gearbox --delay 9000").stdout.contains("no answer from")
+  expect run_tool("gearbox --seed 2").stdout != gearbox_report
+  expect run_tool("gearbox --duplicates 100").stdout != gearbox_report
 }
 
 test "each option has just the value that it was given" with scenarios {
@@ -148,7 +145,7 @@ test "each option has just the value that it was given" with scenarios {
   expect stdout.contains("#9")
 
   options = "--seed 7 --delay 60 --loss 70 --duplicates 50 --timeout 90 --tries 9"
-  with_tool(() => { expect run_command("gearbox {options}").stdout == stdout })
+  expect run_tool("gearbox {options}").stdout == stdout
 }
 
 test "bad input is refused" with scenarios {
@@ -164,10 +161,8 @@ test "bad input is refused" with scenarios {
 }
 
 test "a plan may have a byte-order mark, but can't send escapes to the terminal" with scenarios {
-  with_tool(() => {
-    result = run_command("", input: "\u{feff}vault v\n  part p r1 \u{1b}[2J\nchange \u{1b}[2J on v")
-    expect result.exit_code == 0 and not result.stdout.contains("\u{1b}")
-  })
+  result = run_tool("", "\u{feff}vault v\n  part p r1 \u{1b}[2J\nchange \u{1b}[2J on v")
+  expect result.exit_code == 0 and not result.stdout.contains("\u{1b}")
 }
 
 test "--trace prints a timeline before the report" with scenarios {
@@ -188,21 +183,14 @@ test "--trace prints a timeline before the report" with scenarios {
     306 ms  housings  decides to abort
     306 ms  housings  aborts
     """
-  with_tool(() => {
-    expect run_command("lost-work --trace --delay 1").stdout == "{timeline}\n\n{lost_work_report}"
-    expect run_command("gearbox --trace").stdout.contains(
-      "housings  stops the orphan quiet-gearbox/stiffen/seats\n302 ms  housings  undoes case r9\n"
-    )
-  })
+  expect run_tool("lost-work --trace --delay 1").stdout == "{timeline}\n\n{lost_work_report}"
+  expect run_tool("gearbox --trace").stdout.contains(
+    "housings  stops the orphan quiet-gearbox/stiffen/seats\n302 ms  housings  undoes case r9\n"
+  )
 }
 
 test "an edit that comes after the last save is lost, and its vault votes no" with scenarios {
-  input = """
-    vault housings
-      part case r7 cast iron
-    vault gears
-      part pinion r3 spur
-
+  input = housings + gears + """
     change light on housings
       try lighten on gears
         edit pinion webbed
@@ -228,20 +216,11 @@ test "an edit that comes after the last save is lost, and its vault votes no" wi
       gears     pinion  r3  spur
 
     """
-  with_tool(() => {
-    expect run_command("--delay 1", input: input) == CommandResult { exit_code: 1, stdout }
-  })
+  expect run_tool("--delay 1", input) == CommandResult { exit_code: 1, stdout }
 }
 
 test "a failed branch's saved edit is undone, though its vault was down" with scenarios {
-  input = """
-    vault office
-      part assembly r12 gearbox
-    vault gears
-      part pinion r3 spur
-    vault housings
-      part case r7 cast iron
-
+  input = office + gears + housings + """
     change quiet on office
       try helical on gears
         try collar on housings
@@ -277,20 +256,11 @@ test "a failed branch's saved edit is undone, though its vault was down" with sc
       housings  case      r7 -> r8  ribbed
 
     """
-  with_tool(() => {
-    expect run_command("--delay 1", input: input) == CommandResult { stdout }
-  })
+  expect run_tool("--delay 1", input) == CommandResult { stdout }
 }
 
 test "a first save that finds an edit erased fails as lost, and is retried" with scenarios {
-  input = """
-    vault office
-      part assembly r12 gearbox
-    vault gears
-      part pinion r3 spur
-    vault housings
-      part case r7 cast iron
-
+  input = office + gears + housings + """
     change stiff on office
       try widen on gears
         edit pinion wide
@@ -320,17 +290,11 @@ test "a first save that finds an edit erased fails as lost, and is retried" with
       housings  case      r7 -> r8  wide seats
 
     """
-  with_tool(() => {
-    expect run_command("--delay 1", input: input) == CommandResult { stdout }
-  })
+  expect run_tool("--delay 1", input) == CommandResult { stdout }
 }
 
 test "nothing may follow `save`" with scenarios {
-  input = """
-    vault housings
-      part case r7 cast iron
-    vault gears
-      part pinion r3 spur
+  input = housings + gears + """
 
     change light on housings
       edit case aluminium
@@ -338,38 +302,25 @@ test "nothing may follow `save`" with scenarios {
       save case
 
     """
-  with_tool(() => {
-    expect run_command("", input: input) == refusal("line 9: expected nothing after `save`")
-  })
+  expect run_tool("", input) == refusal("line 9: expected nothing after `save`")
 }
 
 test "the message for an unknown step offers `save`" with scenarios {
-  input = """
-    vault office
-      part assembly r12 gearbox
-    vault gears
-      part pinion r3 spur
+  input = office + gears + """
 
     change quiet on office
       sav
 
     """
-  with_tool(() => {
-    expect run_command("", input: input) == refusal(
-      "line 7: expected `edit PART DESIGN`, `work MS`, `save`, `reject REASON`, "
-        + "`try NAME on VAULT` or `or NAME on VAULT`"
-    )
-  })
+  expect run_tool("", input) == refusal(
+    "line 7: expected `edit PART DESIGN`, `work MS`, `save`, `reject REASON`, "
+      + "`try NAME on VAULT` or `or NAME on VAULT`"
+  )
 }
 
 test "a later save that finds an edit erased goes back, and alternatives begin again"
     with scenarios {
-  input = """
-    vault housings
-      part case r7 cast iron
-    vault gears
-      part pinion r3 spur
-
+  input = housings + gears + """
     change light on housings
       edit case aluminium
       save
@@ -405,19 +356,12 @@ test "a later save that finds an edit erased goes back, and alternatives begin a
       gears     pinion  r3 -> r4  webbed
 
     """
-  with_tool(() => {
-    expect run_command("--delay 1 --tries 1", input: input) == CommandResult { stdout }
-  })
+  expect run_tool("--delay 1 --tries 1", input) == CommandResult { stdout }
 }
 
 test "a child goes back to its save after a crash, and its saved edits outlast another"
     with scenarios {
-  input = """
-    vault housings
-      part case r7 cast iron
-    vault gears
-      part pinion r3 spur
-
+  input = housings + gears + """
     change light on housings
       try lighten on gears
         edit pinion webbed
@@ -449,20 +393,11 @@ test "a child goes back to its save after a crash, and its saved edits outlast a
       gears     pinion  r3 -> r5  webbed, hardened
 
     """
-  with_tool(() => {
-    expect run_command("--delay 1", input: input) == CommandResult { stdout }
-  })
+  expect run_tool("--delay 1", input) == CommandResult { stdout }
 }
 
 test "the change goes back, and the children that it called since are undone" with scenarios {
-  input = """
-    vault office
-      part assembly r12 gearbox
-    vault gears
-      part pinion r3 spur
-    vault housings
-      part case r7 cast iron
-
+  input = office + gears + housings + """
     change quiet on office
       try teeth on gears
         edit pinion herringbone
@@ -501,20 +436,11 @@ test "the change goes back, and the children that it called since are undone" wi
       housings  case      r7 -> r9    ribbed, wide seats
 
     """
-  with_tool(() => {
-    expect run_command("--delay 1", input: input) == CommandResult { stdout }
-  })
+  expect run_tool("--delay 1", input) == CommandResult { stdout }
 }
 
 test "a child that goes back after its parent timed out is an orphan" with scenarios {
-  input = """
-    vault office
-      part assembly r12 gearbox
-    vault gears
-      part pinion r3 spur
-    vault housings
-      part case r7 cast iron
-
+  input = office + gears + housings + """
     change quiet on office
       try helical on gears
         edit pinion helical
@@ -544,19 +470,8 @@ test "a child that goes back after its parent timed out is an orphan" with scena
       housings  case      r7 -> r8  ribbed
 
     """
-  with_tool(() => {
-    expect run_command("--delay 1 --tries 1", input: input) == CommandResult { stdout }
-  })
+  expect run_tool("--delay 1 --tries 1", input) == CommandResult { stdout }
 }
-
-const office_and_gears = """
-  vault office
-    part assembly r12 gearbox
-  vault gears
-    part pinion r3 spur
-
-
-  """
 
 const brief_change = """
   change quiet on office
@@ -602,10 +517,8 @@ test "a change that's done before the deadline commits" with scenarios {
       gears   pinion    r3 -> r4    helical
 
     """
-  with_tool(() => {
-    options = "--delay 1 --deadline {each("1000", "4294967295")}"
-    expect run_command(options, input: office_and_gears + brief_change) == CommandResult { stdout }
-  })
+  options = "--delay 1 --deadline {each("1000", "4294967295")}"
+  expect run_tool(options, office + gears + brief_change) == CommandResult { stdout }
 }
 
 test "the deadline stops work that would end in its millisecond" with scenarios {
@@ -620,13 +533,11 @@ test "the deadline stops work that would end in its millisecond" with scenarios 
     300 ms  gears   stops the orphan quiet/helical
     300 ms  gears   aborts
     """
-  input = office_and_gears + brief_change
+  input = office + gears + brief_change
   expected = abort_of_quiet(orphans: ["quiet/helical  on gears at 300 ms"])
-  with_tool(() => {
-    expect run_command("--delay 1 --deadline 300", input: input) == expected
-    expect run_command("--delay 1 --deadline 300 --trace", input: input).stdout
-      == "{timeline}\n\n{expected.stdout}"
-  })
+  expect run_tool("--delay 1 --deadline 300", input) == expected
+  expect run_tool("--delay 1 --deadline 300 --trace", input).stdout
+    == "{timeline}\n\n{expected.stdout}"
 }
 
 test "no outage holds up the deadline, and nothing goes back to a save after it" with scenarios {
@@ -647,14 +558,12 @@ test "no outage holds up the deadline, and nothing goes back to a save after it"
     ("crash office at 100 for 86400000", "", copy stopped),
   )
 
-  input = office_and_gears + change + "{outage}\n"
-  with_tool(() => {
-    expect run_command("--delay 1 --deadline 300{timeout}", input: input) == expected
-  })
+  input = office + gears + change + "{outage}\n"
+  expect run_tool("--delay 1 --deadline 300{timeout}", input) == expected
 }
 
 test "a change that has finished, but can't be voted on, aborts at the deadline" with scenarios {
-  input = office_and_gears + """
+  input = office + gears + """
     change quiet on office
       try helical on gears
         edit pinion helical
@@ -667,14 +576,12 @@ test "a change that has finished, but can't be voted on, aborts at the deadline"
     crash archive at 0 for 60000
 
     """
-  with_tool(() => {
-    expect run_command("--delay 1 --deadline 300", input: input)
-      == abort_of_quiet(failures: ["quiet/helical  rejected: too much axial load"])
-  })
+  expect run_tool("--delay 1 --deadline 300", input)
+    == abort_of_quiet(failures: ["quiet/helical  rejected: too much axial load"])
 }
 
 test "an abort before the deadline keeps its reason" with scenarios {
-  input = office_and_gears + """
+  input = office + gears + """
     change quiet on office
       try helical on gears
         edit pinion helical
@@ -693,20 +600,14 @@ test "an abort before the deadline keeps its reason" with scenarios {
     orphans: ["quiet/helical  on gears at 1000 ms"],
   )
 
-  with_tool(() => {
-    expect run_command("--delay 1 --deadline 1000 --tries 1", input: input) == expected
-  })
+  expect run_tool("--delay 1 --deadline 1000 --tries 1", input) == expected
 }
 
 test "a deadline is from 1 to 4294967295" with scenarios {
-  with_tool(() => {
-    expect run_command("gearbox --deadline 1").exit_code == 1
-    expect run_command("gearbox --deadline {each("0", "-1", "4294967296")}")
-      == refusal("--deadline must be 1 to 4294967295 (see --help)")
-  })
+  expect run_tool("gearbox --deadline 1").exit_code == 1
+  expect run_tool("gearbox --deadline {each("0", "-1", "4294967296")}")
+    == refusal("--deadline must be 1 to 4294967295 (see --help)")
 }
-
-const pinion_only = "vault office\nvault gears\n  part pinion r3 spur\n"
 
 test "a child can't have a name that would pass for another attempt's label" with scenarios {
   twins = """
@@ -738,9 +639,7 @@ test "a child can't have a name that would pass for another attempt's label" wit
     (false_child, "line 8: a child's name can't hold `#` or `/`, but found a/b"),
   )
 
-  with_tool(() => {
-    expect run_command("", input: pinion_only + change) == refusal(message)
-  })
+  expect run_tool("", bare_office + gears + change) == refusal(message)
 }
 
 test "other names may hold `#` and `/`, and different parents' children may share one"
@@ -775,9 +674,7 @@ test "other names may hold `#` and `/`, and different parents' children may shar
       gears/2  pinion#1  r3 -> r4  spur, 1/4 in, #10-32 screw
 
     """
-  with_tool(() => {
-    expect run_command("--delay 1", input: input) == CommandResult { stdout }
-  })
+  expect run_tool("--delay 1", input) == CommandResult { stdout }
 }
 
 test "a comment can't follow a design" with scenarios {
@@ -788,8 +685,6 @@ test "a comment can't follow a design" with scenarios {
         edit pinion helical # ask about noise
 
     """
-  with_tool(() => {
-    expect run_command("", input: pinion_only + change)
-      == refusal("line 7: a comment needs a line of its own, so a lone `#` can't be on this one")
-  })
+  expect run_tool("", bare_office + gears + change)
+    == refusal("line 7: a comment needs a line of its own, so a lone `#` can't be on this one")
 }

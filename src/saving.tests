@@ -1,18 +1,11 @@
+import ./helpers { gears, housings, office }
 import ./network { Conditions }
 import ./parser
 import ./patience { Tries }
 import ./report
 import ./simulation
 
-const vaults = """
-  vault office
-    part assembly r12 gearbox
-  vault gears
-    part pinion r3 spur
-  vault housings
-    part case r7 cast
-
-  """
+const vaults = office + gears + housings
 
 // What `--trace --delay 1` prints, with single spaces.
 fn printed(change: Str, tries: Tries = 3) -> List<Text> {
@@ -111,19 +104,19 @@ test "a child that saved is retried as lost if its vault crashes before its pare
 
 test "a late receipt doesn't count for a later save, and no timer moves an attempt past one" {
   plan = parser.parse(vaults + "change c on office\n try teeth on gears\n save\n save")
-  var office = Worker.new(Frozen.of(plan), 0, Patience {}), out = Outbox.new(0)
+  var on_office = Worker.new(Frozen.of(plan), 0, Patience {}), out = Outbox.new(0)
   (root, teeth) = (Attempt.root(), Attempt.root().child(1, 1))
   revision = plan.vaults[1].parts["pinion"]
   made = Edit { author: teeth, vault: 1, part: "pinion", revision }
-  office.run(root, edit out)
-  office.hear(teeth, :succeeded([made]), edit out)
+  on_office.run(root, edit out)
+  on_office.hear(teeth, :succeeded([made]), edit out)
   first = SaveId { attempt: root, number: 1 }
-  office.hear_receipt(first, 1, :saved, edit out)
+  on_office.hear_receipt(first, 1, :saved, edit out)
   expect out.drain().count(effect => effect == :note(:saved(root))) == 1
 
-  office.hear_receipt(first, 1, each(Receipt.saved, Receipt.erased), edit out)
-  office.ask_to_save(first, edit out)
-  office.resume(root, edit out)
+  on_office.hear_receipt(first, 1, each(Receipt.saved, Receipt.erased), edit out)
+  on_office.ask_to_save(first, edit out)
+  on_office.resume(root, edit out)
   expect out.effects.is_empty()
 }
 
@@ -263,13 +256,13 @@ test "a change that has ended doesn't go back, and one that saved at 0 does" {
 test "a late request can't start an orphan on top of its successor's saved edits, after a crash" {
   plan =
     parser.parse(vaults + "change c on office\n try teeth on gears\n  edit pinion spur\n  save")
-  var gears = Worker.new(Frozen.of(plan), 1, Patience {}), out = Outbox.new(0)
+  var on_gears = Worker.new(Frozen.of(plan), 1, Patience {}), out = Outbox.new(0)
   (first, second) = (Attempt.root().child(1, 1), Attempt.root().child(1, 2))
-  gears.undo_branch(first, edit out)
-  gears.run(second, edit out)
-  gears.crash()
-  gears.run(first, edit out)
-  expect gears.vault.tentative.map(made => made.author) == [second]
+  on_gears.undo_branch(first, edit out)
+  on_gears.run(second, edit out)
+  on_gears.crash()
+  on_gears.run(first, edit out)
+  expect on_gears.vault.tentative.map(made => made.author) == [second]
 }
 
 test "an attempt goes back after each of two crashes in one millisecond, and works once" {
