@@ -189,110 +189,6 @@ test "--trace prints a timeline before the report" with scenarios {
   )
 }
 
-test "an edit that comes after the last save is lost, and its vault votes no" with scenarios {
-  input = housings + gears + """
-    change light on housings
-      try lighten on gears
-        edit pinion webbed
-        save
-        edit pinion webbed, hardened
-      edit case aluminium
-      work 300
-
-    crash gears at 100 for 50
-
-    """
-  stdout = """
-    light aborted: gears lost tentative work in a crash, and voted no
-
-    Failed attempts: none
-
-    Orphans stopped: none
-
-    Surviving edits: none
-
-    Part revisions:
-      housings  case    r7  cast iron
-      gears     pinion  r3  spur
-
-    """
-  expect run_tool("--delay 1", input) == CommandResult { exit_code: 1, stdout }
-}
-
-test "a failed branch's saved edit is undone, though its vault was down" with scenarios {
-  input = office + gears + housings + """
-    change quiet on office
-      try helical on gears
-        try collar on housings
-          edit case thrust collar
-        edit pinion helical
-        save
-        work 100
-        reject too much axial load
-      or herringbone on gears
-        edit pinion herringbone
-      work 100
-      try ribs on housings
-        edit case ribbed
-
-    crash housings at 50 for 100
-
-    """
-  stdout = """
-    quiet committed
-
-    Failed attempts:
-      quiet/helical  rejected: too much axial load
-
-    Orphans stopped: none
-
-    Surviving edits:
-      pinion  r4  herringbone  by quiet/herringbone
-      case    r8  ribbed       by quiet/ribs
-
-    Part revisions:
-      office    assembly  r12       gearbox
-      gears     pinion    r3 -> r4  herringbone
-      housings  case      r7 -> r8  ribbed
-
-    """
-  expect run_tool("--delay 1", input) == CommandResult { stdout }
-}
-
-test "a first save that finds an edit erased fails as lost, and is retried" with scenarios {
-  input = office + gears + housings + """
-    change stiff on office
-      try widen on gears
-        edit pinion wide
-        try seats on housings
-          edit case wide seats
-        work 200
-        save
-
-    crash housings at 100 for 20
-
-    """
-  stdout = """
-    stiff committed
-
-    Failed attempts:
-      stiff/widen  lost when housings crashed
-
-    Orphans stopped: none
-
-    Surviving edits:
-      pinion  r4  wide        by stiff/widen#2
-      case    r8  wide seats  by stiff/widen#2/seats
-
-    Part revisions:
-      office    assembly  r12       gearbox
-      gears     pinion    r3 -> r4  wide
-      housings  case      r7 -> r8  wide seats
-
-    """
-  expect run_tool("--delay 1", input) == CommandResult { stdout }
-}
-
 test "nothing may follow `save`" with scenarios {
   input = housings + gears + """
 
@@ -316,161 +212,6 @@ test "the message for an unknown step offers `save`" with scenarios {
     "line 7: expected `edit PART DESIGN`, `work MS`, `save`, `reject REASON`, "
       + "`try NAME on VAULT` or `or NAME on VAULT`"
   )
-}
-
-test "a later save that finds an edit erased goes back, and alternatives begin again"
-    with scenarios {
-  input = housings + gears + """
-    change light on housings
-      edit case aluminium
-      save
-      edit case aluminium, ribbed
-      try nylon on gears
-        edit pinion nylon
-        reject too weak
-      or lighten on gears
-        edit pinion webbed
-      work 300
-      save
-
-    crash gears at 100 for 50
-
-    """
-  stdout = """
-    light committed
-
-    Failed attempts:
-      light/nylon    rejected: too weak
-      light/lighten  undone when its parent went back to a save
-      light/nylon#2  rejected: too weak
-
-    Orphans stopped: none
-
-    Surviving edits:
-      case    r8  aluminium          by light
-      case    r9  aluminium, ribbed  by light
-      pinion  r4  webbed             by light/lighten#2
-
-    Part revisions:
-      housings  case    r7 -> r9  aluminium, ribbed
-      gears     pinion  r3 -> r4  webbed
-
-    """
-  expect run_tool("--delay 1 --tries 1", input) == CommandResult { stdout }
-}
-
-test "a child goes back to its save after a crash, and its saved edits outlast another"
-    with scenarios {
-  input = housings + gears + """
-    change light on housings
-      try lighten on gears
-        edit pinion webbed
-        save
-        edit pinion webbed, hardened
-        work 100
-        save
-      edit case aluminium
-      work 300
-
-    crash gears at 50 for 20
-    crash gears at 300 for 50
-
-    """
-  stdout = """
-    light committed
-
-    Failed attempts: none
-
-    Orphans stopped: none
-
-    Surviving edits:
-      pinion  r4  webbed            by light/lighten
-      pinion  r5  webbed, hardened  by light/lighten
-      case    r8  aluminium         by light
-
-    Part revisions:
-      housings  case    r7 -> r8  aluminium
-      gears     pinion  r3 -> r5  webbed, hardened
-
-    """
-  expect run_tool("--delay 1", input) == CommandResult { stdout }
-}
-
-test "the change goes back, and the children that it called since are undone" with scenarios {
-  input = office + gears + housings + """
-    change quiet on office
-      try teeth on gears
-        edit pinion herringbone
-      save
-      edit assembly quiet gearbox
-      try ribs on housings
-        edit case ribbed
-        save
-      try seats on housings
-        edit case ribbed, wide seats
-        work 400
-
-    crash gears at 100 for 20
-    crash office at 200 for 50
-
-    """
-  stdout = """
-    quiet committed
-
-    Failed attempts:
-      quiet/ribs   undone when its parent went back to a save
-      quiet/seats  undone when its parent went back to a save
-
-    Orphans stopped:
-      quiet/seats  on housings at 251 ms
-
-    Surviving edits:
-      pinion    r4   herringbone         by quiet/teeth
-      assembly  r13  quiet gearbox       by quiet
-      case      r8   ribbed              by quiet/ribs#2
-      case      r9   ribbed, wide seats  by quiet/seats#2
-
-    Part revisions:
-      office    assembly  r12 -> r13  quiet gearbox
-      gears     pinion    r3 -> r4    herringbone
-      housings  case      r7 -> r9    ribbed, wide seats
-
-    """
-  expect run_tool("--delay 1", input) == CommandResult { stdout }
-}
-
-test "a child that goes back after its parent timed out is an orphan" with scenarios {
-  input = office + gears + housings + """
-    change quiet on office
-      try helical on gears
-        edit pinion helical
-        save
-        work 4000
-      or ribs on housings
-        edit case ribbed
-
-    crash gears at 100 for 500
-
-    """
-  stdout = """
-    quiet committed
-
-    Failed attempts:
-      quiet/helical  no answer from gears
-
-    Orphans stopped:
-      quiet/helical  on gears at 603 ms
-
-    Surviving edits:
-      case  r8  ribbed  by quiet/ribs
-
-    Part revisions:
-      office    assembly  r12       gearbox
-      gears     pinion    r3        spur
-      housings  case      r7 -> r8  ribbed
-
-    """
-  expect run_tool("--delay 1 --tries 1", input) == CommandResult { stdout }
 }
 
 const brief_change = """

@@ -1,21 +1,114 @@
-import ./helpers { gears, housings, office }
-import ./network { Conditions }
+// Examples of what a save puts on disk, whom it waits for, and what it does about a lost edit.
+import server/scenarios { CommandResult }
+import ./helpers { gears, housings, office, printed, three_vaults }
+import ./main { run_tool }
 import ./parser
-import ./patience { Tries }
-import ./report
-import ./simulation
-
-const vaults = office + gears + housings
-
-// What `--trace --delay 1` prints, with single spaces.
-fn printed(change: Str, tries: Tries = 3) -> List<Text> {
-  plan = parser.parse(vaults + change)
-  outcome = simulation.run(plan, Conditions { max_delay: 1 }, Patience { tries })
-  text = report.timeline(plan, outcome) + report.summary(plan, outcome)
-  text.lines().map(line => line.words().list().join(" "))
-}
 
 fn saves(lines: [Text]) -> List<Text> { lines.filter(line => line.contains(" saves ")) }
+
+test "an edit that comes after the last save is lost, and its vault votes no" with scenarios {
+  input = housings + gears + """
+    change light on housings
+      try lighten on gears
+        edit pinion webbed
+        save
+        edit pinion webbed, hardened
+      edit case aluminium
+      work 300
+
+    crash gears at 100 for 50
+
+    """
+  stdout = """
+    light aborted: gears lost tentative work in a crash, and voted no
+
+    Failed attempts: none
+
+    Orphans stopped: none
+
+    Surviving edits: none
+
+    Part revisions:
+      housings  case    r7  cast iron
+      gears     pinion  r3  spur
+
+    """
+  expect run_tool("--delay 1", input) == CommandResult { exit_code: 1, stdout }
+}
+
+test "a failed branch's saved edit is undone, though its vault was down" with scenarios {
+  input = office + gears + housings + """
+    change quiet on office
+      try helical on gears
+        try collar on housings
+          edit case thrust collar
+        edit pinion helical
+        save
+        work 100
+        reject too much axial load
+      or herringbone on gears
+        edit pinion herringbone
+      work 100
+      try ribs on housings
+        edit case ribbed
+
+    crash housings at 50 for 100
+
+    """
+  stdout = """
+    quiet committed
+
+    Failed attempts:
+      quiet/helical  rejected: too much axial load
+
+    Orphans stopped: none
+
+    Surviving edits:
+      pinion  r4  herringbone  by quiet/herringbone
+      case    r8  ribbed       by quiet/ribs
+
+    Part revisions:
+      office    assembly  r12       gearbox
+      gears     pinion    r3 -> r4  herringbone
+      housings  case      r7 -> r8  ribbed
+
+    """
+  expect run_tool("--delay 1", input) == CommandResult { stdout }
+}
+
+test "a first save that finds an edit erased fails as lost, and is retried" with scenarios {
+  input = office + gears + housings + """
+    change stiff on office
+      try widen on gears
+        edit pinion wide
+        try seats on housings
+          edit case wide seats
+        work 200
+        save
+
+    crash housings at 100 for 20
+
+    """
+  stdout = """
+    stiff committed
+
+    Failed attempts:
+      stiff/widen  lost when housings crashed
+
+    Orphans stopped: none
+
+    Surviving edits:
+      pinion  r4  wide        by stiff/widen#2
+      case    r8  wide seats  by stiff/widen#2/seats
+
+    Part revisions:
+      office    assembly  r12       gearbox
+      gears     pinion    r3 -> r4  wide
+      housings  case      r7 -> r8  wide seats
+
+    """
+  expect run_tool("--delay 1", input) == CommandResult { stdout }
+}
 
 test "a save waits for a vault that's away, far beyond the timeout, and asks no other" {
   lines = printed("""
@@ -103,7 +196,7 @@ test "a child that saved is retried as lost if its vault crashes before its pare
 }
 
 test "a late receipt doesn't count for a later save, and no timer moves an attempt past one" {
-  plan = parser.parse(vaults + "change c on office\n try teeth on gears\n save\n save")
+  plan = parser.parse(three_vaults + "change c on office\n try teeth on gears\n save\n save")
   var on_office = Worker.new(Frozen.of(plan), 0, Patience {}), out = Outbox.new(0)
   (root, teeth) = (Attempt.root(), Attempt.root().child(1, 1))
   revision = plan.vaults[1].parts["pinion"]
@@ -120,142 +213,10 @@ test "a late receipt doesn't count for a later save, and no timer moves an attem
   expect out.effects.is_empty()
 }
 
-test "going back undoes a child's saved edits, and what an unfinished save had put on disk" {
-  lines = printed("""
-    change c on office
-      save
-      try ribs on housings
-        edit case ribbed
-        save
-      try seats on housings
-        edit case seated
-      try teeth on gears
-        edit pinion helical
-      edit assembly quiet
-      work 100
-      save
-    crash gears at 50 for 100
-    crash housings at 120 for 10
-    """)
-  expect lines.filter(line => line.contains(" undoes ") or line.contains(" takes c back")) == [
-    "188 ms office takes c back to its last save",
-    "188 ms office undoes assembly r13",
-    "189 ms housings undoes case r8",
-    "189 ms housings undoes case r9",
-  ]
-  expect lines.has("case r9 seated by c/seats#2") and lines.has("assembly r13 quiet by c")
-  expect lines.has("c committed")
-}
-
-test "a child that's called again continues its numbering, with its full tries" {
-  lines = printed(
-    """
-      change c on office
-        save
-        try teeth on gears
-          edit pinion helical
-          work 100
-        work 100
-        save
-      crash gears at 10 for 10
-      crash gears at 200 for 10
-      crash gears at 260 for 10
-      """,
-    tries: 2,
-  )
-  expect lines.filter(line => line.starts_with("c/teeth")) == [
-    "c/teeth lost when gears crashed",
-    "c/teeth#2 undone when its parent went back to a save",
-    "c/teeth#3 lost when gears crashed",
-  ]
-  expect lines.has("pinion r4 helical by c/teeth#4")
-}
-
-test "a parent goes back before its child on the same vault, which never runs again" {
-  lines = printed("""
-    change c on office
-      save
-      try sketch on office
-        edit assembly quiet
-        save
-        work 100
-    crash office at 50 for 10
-    """)
-  expect lines.filter(line => line.starts_with("60 ms")) == [
-    "60 ms office restarts",
-    "60 ms office takes c back to its last save",
-    "60 ms office cancels c/sketch (undone when its parent went back to a save)",
-    "60 ms office undoes assembly r13",
-    "60 ms office starts c/sketch#2",
-    "60 ms office makes assembly r13: quiet",
-    "60 ms office saves c/sketch#2",
-  ]
-  expect lines.has("Orphans stopped: none") and lines.has("c committed")
-}
-
-test "a child goes back though the same crash erased its parent, and is stopped as an orphan" {
-  lines = printed("""
-    change c on office
-      try sketch on office
-        edit assembly quiet
-        save
-        work 100
-    crash office at 50 for 10
-    """)
-  expect lines.has("c aborted: office crashed before it had decided")
-  expect lines.has("c/sketch on office at 60 ms") and lines.has("office assembly r12 gearbox")
-}
-
-test "a failure from before the save still reaches its vault, though only the crashed one knew" {
-  lines = printed(
-    """
-      change c on office
-        try helical on gears
-          edit pinion helical
-          save
-          work 5000
-        or nothing on office
-        save
-        work 1000
-        try keep on gears
-          edit pinion polished
-      isolate gears at 10 for 500
-      crash office at 600 for 10
-      """,
-    tries: 1,
-  )
-  expect lines.has("c committed") and lines.has("pinion r4 polished by c/keep")
-}
-
-test "a crash during the first save is as with no save, and during a later one goes back" {
-  has_saved = each(false, true)
-  lines = printed("""
-    change c on office
-      {if has_saved { "save" } else { "work 0" }}
-      try teeth on gears
-        edit pinion helical
-      save
-    crash office at 3 for 10
-    """)
-  expect lines.has(
-    if has_saved {
-      "pinion r4 helical by c/teeth#2"
-    } else {
-      "c aborted: office crashed before it had decided"
-    }
-  )
-}
-
-test "a change that has ended doesn't go back, and one that saved at 0 does" {
-  change = "change c on office\n edit assembly quiet\n save\n work 10\n"
-  expect printed(change + "crash office at 11 for 5")
-    .has("c aborted: office crashed before it had decided")
-  expect printed(change + "crash office at {each(0, 10)} for 5").has("c committed")
-}
-
 test "a late request can't start an orphan on top of its successor's saved edits, after a crash" {
-  plan =
-    parser.parse(vaults + "change c on office\n try teeth on gears\n  edit pinion spur\n  save")
+  plan = parser.parse(
+    three_vaults + "change c on office\n try teeth on gears\n  edit pinion spur\n  save"
+  )
   var on_gears = Worker.new(Frozen.of(plan), 1, Patience {}), out = Outbox.new(0)
   (first, second) = (Attempt.root().child(1, 1), Attempt.root().child(1, 2))
   on_gears.undo_branch(first, edit out)
@@ -263,20 +224,6 @@ test "a late request can't start an orphan on top of its successor's saved edits
   on_gears.crash()
   on_gears.run(first, edit out)
   expect on_gears.vault.tentative.map(made => made.author) == [second]
-}
-
-test "an attempt goes back after each of two crashes in one millisecond, and works once" {
-  lines = printed("""
-    change c on office
-      save
-      edit assembly quiet
-      work 100
-      work 100
-    crash office at 10 for 10
-    crash office at 20 for 0
-    """)
-  expect lines.count(line => line == "20 ms office takes c back to its last save") == 2
-  expect lines.has("220 ms office finishes c") and lines.has("assembly r13 quiet by c")
 }
 
 test "an orphan's save doesn't blame a crash for edits that an abort undid" {
