@@ -158,8 +158,8 @@ on tests:
 
 No proof says that a change ever commits, or that a run ends or never panics. **The following is
 only tested,** on thousands of random trees, saves, faults and timeouts. Each run is compared with a
-one-machine model (src/model.tests), and its packets, timers and saves are watched
-(src/observer.tests, src/ledger.tests).
+one-machine model (src/trials/model.tests), and its packets, timers and saves are watched
+(src/trials/observer.tests, src/trials/ledger.tests).
 - A change that should commit does, with all of its edits, after the right retries and alternatives.
 - Every edit builds on just the revisions that the model has, less any that a crash erased. When a
   vault votes, it holds no orphan's edit.
@@ -173,7 +173,7 @@ one-machine model (src/model.tests), and its packets, timers and saves are watch
 - Every vault learns the outcome, and a change aborts only for the reason that's printed.
 - A run with a deadline is the same as one without until then, and to the end if every vault already
   has the outcome. Each vault then gives up or waits just as the rules say, and lists just the
-  subtransactions that it stopped (src/deadline.tests).
+  subtransactions that it stopped (src/trials/with_deadline.tests).
 
 It's only tested that a label stands for one attempt (src/report.tests), and that a vault learns of
 failures in the order that a packet lists them (src/known_failures.tests). Otherwise the plan reader, the

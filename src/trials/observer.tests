@@ -1,11 +1,11 @@
 // Watches a run from outside the nodes, and checks what they do against the plan's outages and the
 // packets that really reached them. The model believes a run's faults only because this checks
 // them.
-import ./attempts { Attempt }
-import ./network { Conditions }
-import ./plan { Plan }
-import ./protocol { Effect, Failure, Packet, Status, Timer }
-import ./simulation { Scheduled }
+import ../attempts { Attempt }
+import ../network { Conditions }
+import ../plan { Plan }
+import ../protocol { Effect, Failure, Packet, Status, Timer }
+import ../simulation { Scheduled }
 
 data PendingTimer { due: Int, vault: Size, timer: Timer }
 data Sent { time: Int, packet: Packet }

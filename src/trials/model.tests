@@ -3,27 +3,22 @@
 // fault ended or set back, which observer.tests and ledger.tests check, and works out the rest from
 // the words of the spec.
 import random
-import ./attempts { Attempt, Edit }
+import ../attempts { Attempt, Edit }
+import ../network { Conditions }
+import ../parser
+import ../patience { Patience }
+import ../plan { Plan }
+import ../protocol { Failure }
+import ../simulation { Deadline, Outcome }
 import ./ledger { Ledger, Setback }
-import ./network { Conditions }
 import ./observer { Observer }
-import ./parser
-import ./patience { Patience }
-import ./plan { Plan }
-import ./protocol { Failure }
-import ./simulation { Deadline, Outcome }
 
 const vault_count = 3
 const parts_per_vault = 2
 
 pub data Job { name: Text, vault: Int, actions: List<Action> }
 
-pub type Action =
-  | redesign(part: Text, design: Text)
-  | pause(Int)
-  | keep
-  | refuse
-  | choose(List<Job>)
+pub type Action = revise(part: Text, design: Text) | work(Int) | save | reject | call(List<Job>)
 
 // Every job and every design gets a name of its own.
 type Generator { rng: random.Rng, has_saves: Bool, names: Int = 0 }
@@ -36,22 +31,22 @@ fn Generator.name(edit self) -> Text {
 fn Generator.job(edit self, depth: Int) -> Job {
   vault = @rng.below(vault_count)
   var actions = List<Action>()
-  if @has_saves and @rng.chance(0.4) { actions.push(:keep) }
+  if @has_saves and @rng.chance(0.4) { actions.push(:save) }
   for _ in 0..@rng.between(1, 4) {
     actions.push(match @rng.below(if depth < 3 { 6 } else { 3 }) {
-      0 | 1 => :redesign("p{vault}-{@rng.below(parts_per_vault)}", @name())
-      2 => :pause(@rng.below(150))
-      else => :choose(List.filled_by(@rng.between(1, 3), _ => @job(depth + 1)))
+      0 | 1 => :revise("p{vault}-{@rng.below(parts_per_vault)}", @name())
+      2 => :work(@rng.below(150))
+      else => :call(List.filled_by(@rng.between(1, 3), _ => @job(depth + 1)))
     })
 
     if @has_saves and @rng.chance(0.5) {
       // A crash needs time to erase a child's edit before it's saved.
-      if actions.last() is some(:choose(_)) { actions.push(:pause(@rng.below(400))) }
-      actions.push(:keep)
+      if actions.last() is some(:call(_)) { actions.push(:work(@rng.below(400))) }
+      actions.push(:save)
     }
   }
 
-  if @rng.below(if depth == 0 { 20 } else { 5 }) == 0 { actions.push(:refuse) }
+  if @rng.below(if depth == 0 { 20 } else { 5 }) == 0 { actions.push(:reject) }
   Job { name: @name(), vault, actions }
 }
 
@@ -59,11 +54,11 @@ fn Job.text(self, keyword: Str, indent: Str) -> Text {
   var text = "{indent}{keyword} {@name} on v{@vault}\n"
   for action in @actions {
     match action {
-      :redesign(part, design) => text += "{indent} edit {part} {design}\n"
-      :pause(length) => text += "{indent} work {length}\n"
-      :keep => text += "{indent} save\n"
-      :refuse => text += "{indent} reject no good\n"
-      :choose(jobs) => for at, job in jobs {
+      :revise(part, design) => text += "{indent} edit {part} {design}\n"
+      :work(length) => text += "{indent} work {length}\n"
+      :save => text += "{indent} save\n"
+      :reject => text += "{indent} reject no good\n"
+      :call(jobs) => for at, job in jobs {
         text += job.text(if at == 0 { "try" } else { "or" }, "{indent} ")
       }
     }
@@ -215,21 +210,21 @@ fn Model.succeeds(edit self, job: Job, label: Str, is_orphan: Bool) -> Bool {
 fn Model.gets_through(edit self, job: Job, edit course: Course) -> Bool {
   for at in course.after_save..job.actions.size {
     match job.actions[at] {
-      :redesign(part, design) => {
+      :revise(part, design) => {
         number = (@draft.parts.get(part)?.number else 0) + 1
         @draft.parts[part] = Version { number, design }
         @earlier[((course.label, design), course.times_back)] = @draft.edits
         @draft.edits.push((course.label, design))
       }
-      :pause(_) => {}
-      :keep => {
+      :work(_) => {}
+      :save => {
         if course.coming_setback() is not none { return false }
         course.saves += 1
         course.after_save = at + 1
         course.saved_draft = @draft
       }
-      :refuse => return false
-      :choose(jobs) => if not jobs.any(child => @tries_succeed(child, edit course)) { return false }
+      :reject => return false
+      :call(jobs) => if not jobs.any(child => @tries_succeed(child, edit course)) { return false }
     }
   }
 

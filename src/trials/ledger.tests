@@ -1,10 +1,10 @@
 // Watches a run's saves from outside the nodes. It works out from the events and packets what each
 // attempt has to save and what's on disk, and checks when an attempt saves, fails and goes back.
 // The model believes a run's setbacks only because this checks them.
-import ./attempts { Attempt, Edit }
-import ./plan { Plan }
-import ./protocol { Effect, Event, Packet, SaveId }
-import ./simulation { Scheduled }
+import ../attempts { Attempt, Edit }
+import ../plan { Plan }
+import ../protocol { Effect, Event, Packet, SaveId }
+import ../simulation { Scheduled }
 
 // How many saves an attempt had completed, and how many children it had called, when it went back.
 pub data Setback { saves: Int, calls: Int }
