@@ -1,4 +1,4 @@
-// Runs the random trials of model.tests again, with a deadline. Up to the deadline, a run has to be
+// Runs the random trials again, with a deadline. Up to the deadline, a run has to be
 // the one that had none. What comes after is worked out from how things stood in that one.
 import random
 import ../attempts { Attempt }
@@ -7,7 +7,7 @@ import ../plan { Outage }
 import ../protocol { Event }
 import ../report
 import ../simulation { Deadline, Entry, Outcome }
-import ./model { Trial, run_trial, run_under_watch }
+import ./trial { Trial, run_trial, run_under_watch }
 
 // How things stood on one vault when the deadline came.
 data Standing {
