@@ -1,3 +1,7 @@
+import server/scenarios { CommandResult }
+import ./helpers { bare_office, gears, housings, office }
+import ./main { refusal, run_tool }
+
 const vaults = """
   vault gears
     part sun r3 spur, 24 teeth
@@ -76,6 +80,31 @@ test "an unknown line is told what may stand there" {
   expect problem("change c on gears\n  reject").starts_with("2: expected `edit PART DESIGN`")
 }
 
+test "the message for an unknown step offers `save`" with scenarios {
+  input = office + gears + """
+
+    change quiet on office
+      sav
+
+    """
+  expect run_tool("", input) == refusal(
+    "line 7: expected `edit PART DESIGN`, `work MS`, `save`, `reject REASON`, "
+      + "`try NAME on VAULT` or `or NAME on VAULT`"
+  )
+}
+
+test "nothing may follow `save`" with scenarios {
+  input = housings + gears + """
+
+    change light on housings
+      edit case aluminium
+      save
+      save case
+
+    """
+  expect run_tool("", input) == refusal("line 9: expected nothing after `save`")
+}
+
 test "a child's name is its own among its parent's children, on whatever vault" {
   start = "change c on gears\n  try a on gears\n    try b on gears\n  or d on gears\n  work 1\n"
   taken = "6: c already has a child named"
@@ -83,6 +112,86 @@ test "a child's name is its own among its parent's children, on whatever vault" 
   expect problem(start + "  try d on gears") == "{taken} d"
   expect problem(start + "  try a\u{200e} on gears") == "{taken} a\u{200e}"
   expect problem(start + "  try {each("b", "c", "A")} on gears") == "nothing"
+}
+
+test "a child can't have a name that would pass for another attempt's label" with scenarios {
+  twins = """
+    change quiet on office
+      try helical on gears
+        edit pinion helical 30 deg
+        reject too much axial load
+      or helical on gears
+        edit pinion helical 15 deg
+    """
+  false_retry = """
+    change quiet on office
+      try helical on gears
+        edit pinion helical
+      try helical#2 on gears
+        edit pinion helical, hardened
+    """
+  false_child = """
+    change quiet on office
+      try a on gears
+        try b on gears
+          edit pinion wide
+      try a/b on gears
+        edit pinion narrow
+    """
+  (change, message) = each(
+    (twins, "line 8: quiet already has a child named helical"),
+    (false_retry, "line 7: a child's name can't hold `#` or `/`, but found helical#2"),
+    (false_child, "line 8: a child's name can't hold `#` or `/`, but found a/b"),
+  )
+
+  expect run_tool("", bare_office + gears + change) == refusal(message)
+}
+
+test "other names may hold `#` and `/`, and different parents' children may share one"
+    with scenarios {
+  input = """
+    vault office
+    vault gears/2
+      part pinion#1 r3 spur
+    change ECR#1042 on office
+      try helical on gears/2
+        # the same name # under another parent
+        try screw on gears/2
+          edit pinion#1 helical, #10-32 screw
+        reject fails test #4
+      or screw on gears/2
+        try screw on gears/2
+          edit pinion#1 spur, 1/4 in, #10-32 screw
+
+    """
+  stdout = """
+    ECR#1042 committed
+
+    Failed attempts:
+      ECR#1042/helical  rejected: fails test #4
+
+    Orphans stopped: none
+
+    Surviving edits:
+      pinion#1  r4  spur, 1/4 in, #10-32 screw  by ECR#1042/screw/screw
+
+    Part revisions:
+      gears/2  pinion#1  r3 -> r4  spur, 1/4 in, #10-32 screw
+
+    """
+  expect run_tool("--delay 1", input) == CommandResult { stdout }
+}
+
+test "a comment can't follow a design" with scenarios {
+  change = """
+    change quiet on office
+      # a whole-line comment # is fine
+      try helical on gears
+        edit pinion helical # ask about noise
+
+    """
+  expect run_tool("", bare_office + gears + change)
+    == refusal("line 7: a comment needs a line of its own, so a lone `#` can't be on this one")
 }
 
 const every_kind_of_line: List<Text> = [
