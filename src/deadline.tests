@@ -2,7 +2,7 @@
 // ones.
 import server/scenarios { CommandResult }
 import ./attempts { Attempt }
-import ./helpers { gears, office }
+import ./helpers { bare_office, gears, office }
 import ./main { run_tool }
 import ./protocol { Event }
 import ./simulation { Outcome, changed, revisions, run_with, time_of, unchanged }
@@ -16,7 +16,7 @@ const brief_change = """
 
   """
 
-// What's printed when the change on those two vaults aborts.
+// What's printed when the change on office and gears aborts.
 fn abort_of_quiet(
   reason: Str = "the deadline passed",
   failures: [Str] = [],
@@ -135,6 +135,88 @@ test "an abort before the deadline keeps its reason" with scenarios {
   )
 
   expect run_tool("--delay 1 --deadline 1000 --tries 1", input) == expected
+}
+
+test "a vault that's cut off after its yes commits long after the deadline" with scenarios {
+  input = bare_office + gears + """
+    change quiet on office
+      try helical on gears
+        edit pinion helical
+    isolate gears at 6 for 1000
+
+    """
+  stdout = """
+       0 ms  office  starts quiet
+       1 ms  gears   starts quiet/helical
+       1 ms  gears   makes pinion r4: helical
+       1 ms  gears   finishes quiet/helical
+       2 ms  office  takes over the edits of quiet/helical
+       2 ms  office  finishes quiet
+       2 ms  office  has no orphans left, and takes no more work
+       3 ms  gears   has no orphans left, and takes no more work
+       4 ms  office  votes yes
+       5 ms  gears   votes yes
+       6 ms  office  decides to commit
+       6 ms  office  commits
+    1043 ms  gears   commits
+
+    quiet committed
+
+    Failed attempts: none
+
+    Orphans stopped: none
+
+    Surviving edits:
+      pinion  r4  helical  by quiet/helical
+
+    Part revisions:
+      gears  pinion  r3 -> r4  helical
+
+    """
+  expect run_tool("--delay 1 --deadline 300 --trace", input) == CommandResult { stdout }
+}
+
+test "a coordinator that's down at the deadline aborts at its restart, and a yes waits"
+    with scenarios {
+  input = bare_office + gears + """
+    change quiet on office
+      try helical on gears
+        edit pinion helical
+    crash office at 6 for 1000
+
+    """
+  stdout = """
+       0 ms  office  starts quiet
+       1 ms  gears   starts quiet/helical
+       1 ms  gears   makes pinion r4: helical
+       1 ms  gears   finishes quiet/helical
+       2 ms  office  takes over the edits of quiet/helical
+       2 ms  office  finishes quiet
+       2 ms  office  has no orphans left, and takes no more work
+       3 ms  gears   has no orphans left, and takes no more work
+       4 ms  office  votes yes
+       5 ms  gears   votes yes
+       6 ms  office  crashes
+    1006 ms  office  restarts
+    1006 ms  office  gives up at the deadline
+    1006 ms  office  decides to abort
+    1006 ms  office  aborts
+    1007 ms  gears   aborts
+
+    quiet aborted: the deadline passed
+
+    Failed attempts: none
+
+    Orphans stopped: none
+
+    Surviving edits: none
+
+    Part revisions:
+      gears  pinion  r3  spur
+
+    """
+  expect run_tool("--delay 1 --deadline 300 --trace", input)
+    == CommandResult { exit_code: 1, stdout }
 }
 
 // The rest run the plan of simulation.tests. With no outage, gears decides at this time, a

@@ -1,6 +1,7 @@
 // The command itself: its input, its options and the plans in examples/. These tests, and any
 // others that call `run_tool`, run the real main on a simulated machine.
 import server/scenarios { CommandResult, run_command }
+import ./helpers { office }
 
 const gearbox: [u8] = embed "../examples/gearbox.plan"
 const lost_work: [u8] = embed "../examples/lost-work.plan"
@@ -70,6 +71,50 @@ pub fn refusal(message: Str) -> CommandResult {
 test "the examples" with scenarios {
   expect run_tool("gearbox") == CommandResult { stdout: gearbox_report }
   expect run_tool("lost-work") == CommandResult { exit_code: 1, stdout: lost_work_report }
+}
+
+test "a plan in a file has its lost child retried, and its orphan listed" with scenarios {
+  plan = office + """
+    vault shafts
+      part input r2 solid
+    vault housings
+      part case r7 cast iron
+
+    change stiff on office
+      try shaft on shafts
+        edit input hollow
+        try seats on housings
+          edit case wide seats
+          work 400
+      edit assembly stiff gearbox
+
+    crash shafts at 50 for 10
+
+    """
+  stdout = """
+    stiff committed
+
+    Failed attempts:
+      stiff/shaft  lost when shafts crashed
+
+    Orphans stopped:
+      stiff/shaft/seats  on housings at 84 ms
+
+    Surviving edits:
+      input     r3   hollow         by stiff/shaft#2
+      case      r8   wide seats     by stiff/shaft#2/seats
+      assembly  r13  stiff gearbox  by stiff
+
+    Part revisions:
+      office    assembly  r12 -> r13  stiff gearbox
+      shafts    input     r2 -> r3    hollow
+      housings  case      r7 -> r8    wide seats
+
+    """
+  with_tool(() => {
+    scenarios.write_file("stiff.plan", plan)
+    expect run_command("stiff.plan --delay 1") == CommandResult { stdout }
+  })
 }
 
 test "the options reach the nodes and the network" with scenarios {

@@ -147,6 +147,19 @@ test "a child can't have a name that would pass for another attempt's label" wit
   expect run_tool("", bare_office + gears + change) == refusal(message)
 }
 
+test "the alternatives of two different calls can't share a name" with scenarios {
+  input = bare_office + gears + """
+    change quiet on office
+      try helical on gears
+        edit pinion helical
+      or spur on gears
+      try ribs on office
+      or spur on office
+
+    """
+  expect run_tool("", input) == refusal("line 9: quiet already has a child named spur")
+}
+
 test "other names may hold `#` and `/`, and different parents' children may share one"
     with scenarios {
   input = """
@@ -191,6 +204,18 @@ test "a comment can't follow a design" with scenarios {
 
     """
   expect run_tool("", bare_office + gears + change)
+    == refusal("line 7: a comment needs a line of its own, so a lone `#` can't be on this one")
+}
+
+test "a comment can't follow a reason" with scenarios {
+  input = bare_office + gears + """
+    change quiet on office
+      try helical on gears
+        edit pinion helical
+        reject too loud # measured at full load
+
+    """
+  expect run_tool("", input)
     == refusal("line 7: a comment needs a line of its own, so a lone `#` can't be on this one")
 }
 

@@ -1,6 +1,9 @@
 // Examples of retries, orphans and the commit, under crashes and isolations.
 import tasks
+import server/scenarios { CommandResult }
 import ./attempts { Attempt }
+import ./helpers { bare_office, gears, housings }
+import ./main { run_tool }
 import ./parser
 import ./protocol { Failure }
 
@@ -42,6 +45,45 @@ test "a change commits on every vault" {
   outcome = run_with("")
   expect outcome.decision is :commit(edits) and edits.size == 3
   expect revisions(outcome) == changed
+}
+
+test "a failed branch restores its parent's revisions, whatever the network does" with scenarios {
+  input = bare_office + gears + housings + """
+
+    change quiet on gears
+      edit pinion hardened
+      try helical on gears
+        edit pinion helical
+        try collar on housings
+          edit case thrust collar
+          reject no room
+      or skip on office
+      edit pinion hardened, ground
+      try ribs on housings
+        edit case ribbed
+
+    """
+  stdout = """
+    quiet committed
+
+    Failed attempts:
+      quiet/helical/collar  rejected: no room
+      quiet/helical         a child failed, and had no alternative left
+
+    Orphans stopped: none
+
+    Surviving edits:
+      pinion  r4  hardened          by quiet
+      pinion  r5  hardened, ground  by quiet
+      case    r8  ribbed            by quiet/ribs
+
+    Part revisions:
+      gears     pinion  r3 -> r5  hardened, ground
+      housings  case    r7 -> r8  ribbed
+
+    """
+  options = each("--delay 1", "--seed 7 --delay 30 --duplicates 100")
+  expect run_tool(options, input) == CommandResult { stdout }
 }
 
 test "a crash orphans a grandchild, which is stopped before the retry edits the same part" {
@@ -107,6 +149,43 @@ test "a crash of the change's own vault aborts it, and stops its orphans" {
   outcome = run_with("crash gears at 50 for 10")
   expect outcome.decision == :abort(:coordinator_crashed) and revisions(outcome) == unchanged
   expect outcome.log.count(entry => entry.event is :orphan_stopped(_)) == 2
+}
+
+test "the change's own vault decides to abort as it restarts, and then tells the others"
+    with scenarios {
+  input = bare_office + gears + """
+    change quiet on office
+      try helical on gears
+        edit pinion helical
+        work 500
+    crash office at 50 for 10
+
+    """
+  stdout = """
+     0 ms  office  starts quiet
+     1 ms  gears   starts quiet/helical
+     1 ms  gears   makes pinion r4: helical
+    50 ms  office  crashes
+    60 ms  office  restarts
+    60 ms  office  decides to abort
+    60 ms  office  aborts
+    61 ms  gears   stops the orphan quiet/helical
+    61 ms  gears   aborts
+
+    quiet aborted: office crashed before it had decided
+
+    Failed attempts: none
+
+    Orphans stopped:
+      quiet/helical  on gears at 61 ms
+
+    Surviving edits: none
+
+    Part revisions:
+      gears  pinion  r3  spur
+
+    """
+  expect run_tool("--delay 1 --trace", input) == CommandResult { exit_code: 1, stdout }
 }
 
 test "a coordinator that crashes after it has decided announces nothing until it restarts" {
