@@ -54,3 +54,28 @@ expect_count() {
   count=$(grep -c -- "$2" out || true)
   [ "$count" = "$1" ] || fail "expected $1 lines with '$2', but got $count"
 }
+
+# expect_report CODE ARGUMENTS...
+# As `expect_exit`, and the output has to be just what's in the file `expected`.
+expect_report() {
+  expect_exit "$@"
+  cmp expected out || fail 'the report is wrong'
+}
+
+# abort_report REASON
+# The report of an abort with no orphans, whose failed attempts are on standard input.
+abort_report() {
+  printf 'quiet aborted: %s\n\nFailed attempts:\n' "$1"
+  cat
+  printf '\nOrphans stopped: none\n\nSurviving edits: none\n\nPart revisions:\n'
+  printf '  office  case    r0  old\n  gears   pinion  r0  old\n  gears   wheel   r0  old\n'
+}
+
+# pinion_revised REVISION DESIGN
+# The end of the report of a commit that changed only the pinion.
+pinion_revised() {
+  step="r0 -> $1"
+  printf '\nPart revisions:\n'
+  printf "  %-6s  %-6s  %-${#step}s  %s\n" \
+    office case r0 old  gears pinion "$step" "$2"  gears wheel r0 old
+}

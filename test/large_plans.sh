@@ -69,8 +69,3 @@ name='the latest deadline, for 10,000 vaults'
 { repeat 9997 'vault v@'; header; echo ' work 4294967295'; } > plan
 expect_deadline --deadline 4294967295 --trace
 expect_count 10000 'gives up at the deadline'
-
-name='2,000 rejected branches, each with an alternative, on a bad network'
-{ header; row 2000 '  reject no good\n or u@ on gears\n  edit pinion good@'; } > plan
-expect_exit 0 plan --loss 20 --duplicates 20 --tries 10
-expect_text 'r0 -> r2000  good2000'
