@@ -64,7 +64,7 @@ pub fn KnownFailures.covers(self, attempt: Attempt) -> Bool {
   }
 
   for depth in 0..attempt.path.size {
-    if @has(Attempt { path: Frozen.of(copy attempt.path[..depth + 1]) }) { return true }
+    if @branches.has(Attempt { path: Frozen.of(copy attempt.path[..depth + 1]) }) { return true }
   }
 
   false
@@ -81,7 +81,9 @@ pub fn KnownFailures.add(edit self, branch: Attempt) {
 pub fn KnownFailures.forget(edit self) {
   claim every branch: Attempt { not @has(branch) }
 
-  self = KnownFailures { bulletin: Bulletin { edition: @bulletin.edition + 1 } }
+  @branches.clear()  // This keeps its room, since the vault will soon hear of them all again.
+  @bulletin = Bulletin { edition: @bulletin.edition + 1 }
+  @heard = Map()
 }
 
 // The branches at the end of a sender's bulletin, in order, since the last one that was heard.
