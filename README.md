@@ -1,21 +1,27 @@
 # changetree
 
-Simulates a design change as nested transactions across engineering vaults. One branch of the change
-can fail and be retried, or give way to an alternative, while the whole change still commits
-together. Each vault is a node on a simulated network that delays, loses and repeats packets, and
-any vault may crash. The command prints the surviving edits and the resulting part revisions.
+A gearbox redesign touches gears, shafts and housings that are stored on different servers.
+changetree simulates such a change, to show how one part of it can fail and be retried while the
+whole still commits together. You describe the change and any outages in a text file, called a plan.
+The command runs it on a simulated network that delays, loses and repeats packets, and prints which
+edits survived and the revision that each part ends on.
 
-    stet build                                # writes tmp/main
-    tmp/main examples/gearbox.plan            # an alternative, a crash, an orphan and a commit
-    tmp/main examples/lost-work.plan --trace  # a no vote, step by step
-    tmp/main examples/gearbox.plan --loss 30 --duplicates 20 --seed 7
-    tmp/main examples/gearbox.plan --deadline 500  # the vaults give up at 500 ms
+This page and the program's reports use these words:
+- A **vault** is a server that stores parts. Each part has a design and a revision number. An edit
+  makes the part's next revision, which is tentative until the whole change commits.
+- A **subtransaction** is a piece of the change that runs on one vault. It can edit that vault's
+  parts, and call other subtransactions as its children, so the change is a tree. A child that
+  succeeds hands its edits up to its parent.
+- A **branch** is a subtransaction with all of its descendants. It fails if that subtransaction
+  fails by itself, or if its parent cancels it.
+- An **attempt** is one run of a subtransaction, which may be tried several times. Its label is its
+  path in the tree, so `gearbox/shaft#2/bore` is the child `bore` of the second try at `shaft`.
+- An **orphan** is an attempt that's still running though it or an ancestor has been canceled, as
+  happens when its parent's vault crashes. Its work has to be stopped and undone.
 
-`--help` lists the options. The same plan and options always give the same run. The exit code is 0
-for a commit, 1 for an abort, 2 for bad input and 3 if output was lost. A closed pipe, as with
-`| head`, ends it quietly with 141.
-
-## A plan
+## Running a change
+This is the plan in examples/alternative.plan. It tries a helical pinion, rejects that, and takes a
+herringbone one in its place.
 
     vault gears
       part pinion r3 spur
@@ -30,7 +36,11 @@ for a commit, 1 for an abort, 2 for bad input and 3 if output was lost. A closed
         edit pinion herringbone
       edit case ribbed
 
-gives
+From the project's top folder, build the program with `stet build`, and then run the plan:
+
+    tmp/main examples/alternative.plan
+
+It prints this report:
 
     gearbox committed
 
@@ -47,15 +57,20 @@ gives
       gears     pinion  r3 -> r4  herringbone
       housings  case    r7 -> r8  ribbed
 
-Indent with spaces, and declare vaults and parts before using them. Times are simulated
+There are two more plans to try. In examples/gearbox.plan, a crash leaves an orphan and the change
+still commits. In examples/lost-work.plan, a crash loses an edit and the change aborts.
+
+If you name no plan, the command reads one from standard input. `--trace` first prints what each
+vault did, step by step. `--delay`, `--loss`, `--duplicates` and `--seed` set how the network
+behaves, `--timeout` and `--tries` set how patient a parent is, and `--deadline` limits the whole
+change. `--help` describes each of them. The same plan and options always give the same run.
+
+The exit code is 0 for a commit, 1 for an abort, 2 for bad input and 3 if output was lost. A closed
+pipe, as with `| head`, ends the command quietly with 141.
+
+## Writing a plan
+Indent with spaces, and declare vaults and parts before you use them. Times are simulated
 milliseconds.
-
-A line that starts with `#` is a comment. A comment needs a line of its own, so any other line with
-a lone `#` among its words is refused. A `#` that's joined to other characters, as in
-`#10-32 screw`, is ordinary text.
-
-A child's name can't hold `#` or `/`, or be that of an earlier child of the same parent. So a label
-such as `gearbox/shaft#2/bore`, for the child of the second try at `shaft`, stands for one attempt.
 
 | Line | Meaning |
 |-|-|
@@ -71,33 +86,41 @@ such as `gearbox/shaft#2/bore`, for the child of the second try at `shaft`, stan
 | `crash VAULT at MS for MS` | The vault loses its memory, and restarts later. |
 | `isolate VAULT at MS for MS` | The vault keeps running, but off the network. |
 
-## The rules that a node follows
-- **Edits** stay in their vault's memory until a save or the vote. A child that succeeds hands the
-  list of its edits up to its parent (src/vault.stet, src/worker.stet).
+A line that starts with `#` is a comment. A comment needs a line of its own, so any other line with
+a lone `#` among its words is refused. A `#` that's joined to other characters, as in
+`#10-32 screw`, is ordinary text.
+
+A child's name can't hold `#` or `/`, or be that of an earlier child of the same parent.
+
+## What a vault does
+- **Edits** stay in their vault's memory until a save or the vote, so a crash can erase them.
 - **Retries.** A parent keeps asking after its child. If the child was lost in a crash or goes
   silent, the parent cancels it and tries again, as `name#2`. After a rejection, or the last try, it
   calls the next alternative.
 - **Saves.** A `save` asks each vault that holds one of its edits, and no other, and waits until all
   have confirmed. Saved edits outlast crashes, but are still undone if their branch fails or the
   change aborts. If its first save finds that a crash has erased an edit, the subtransaction fails
-  as lost (src/saving.stet).
+  as lost.
 - **Going back.** A subtransaction goes back to its last complete save when its vault restarts after
   a crash, or when a later save finds an edit erased. Its own later edits are undone, and each child
   that it has called since is canceled, whatever that child saved. It then takes those steps again
   as the same try. Its children continue their numbering, with their full `--tries`, and
   alternatives begin from the first. The change itself goes back too, but nothing that has ended
   does.
-- **Orphans.** Every packet carries the canceled branches that its sender knows of. The receiver
-  first stops their work and undoes their edits (src/node.stet, src/known_failures.stet).
-- **The commit** has three rounds. Every vault is swept of orphans and closed to work. Then each is
-  sent its share of the surviving edits, and votes yes if that's exactly what it holds. Then the
-  decision is announced (src/coordinator.stet).
+- **Orphans.** Every packet lists the failed branches that its sender knows of. The receiver first
+  stops their work and undoes their edits.
+- **The commit** is led by the change's own vault, in three rounds. Every vault is swept of orphans
+  and closed to work. Then each is sent its share of the surviving edits, and votes yes if that's
+  exactly what it holds. Then the decision is announced.
 - **The deadline.** With `--deadline MS`, each vault that has no outcome by then gives up by itself,
   even if it's isolated, or else as soon as it restarts. It stops its work, drops its tentative
   edits, saved or not, and aborts. The subtransactions that it stops are listed as orphans. A change
-  that was undecided is `aborted: the deadline passed`, and an earlier decision stands. **A vault
-  that has voted yes still waits for the decision,** since the others may have committed. The
-  change's own vault knows the decision, so it never has to wait (src/node.stet).
+  that was undecided is `aborted: the deadline passed`, and an earlier decision stands.
+- **A vault that has voted yes waits for the decision,** even past the deadline, since the others
+  may have committed. So it can wait all day if the change's own vault is down that long. That vault
+  knows the decision, so it never has to wait itself.
+
+NOTES.md has the rules that must always hold, and the finer points.
 
 ## What's proved, and what's tested
 **Proved of a whole run,** for every plan, and whenever packets, timers and crashes come:

@@ -3,6 +3,8 @@
 import server/scenarios { CommandResult, run_command }
 import ./helpers { office }
 
+const readme: [u8] = embed "../README.md"
+const alternative: [u8] = embed "../examples/alternative.plan"
 const gearbox: [u8] = embed "../examples/gearbox.plan"
 const lost_work: [u8] = embed "../examples/lost-work.plan"
 
@@ -66,6 +68,18 @@ pub fn run_tool(arguments: Str, input: Str = "") -> CommandResult {
 
 pub fn refusal(message: Str) -> CommandResult {
   CommandResult { exit_code: 2, stderr: "changetree: {message}\n" }
+}
+
+// The text as a code block of Markdown, with a blank line on each side.
+fn as_block(text: Str) -> Text {
+  "\n\n" + text.lines().map(line => if line == "" { "\n" } else { "    {line}\n" }).join("") + "\n"
+}
+
+test "the README's plan prints the report that it shows" with scenarios {
+  plan = alternative.utf8() else panic("the example is text")
+  result = run_tool("", plan)
+  expect result.exit_code == 0
+  expect readme.contains(as_block(plan)) and readme.contains(as_block(result.stdout))
 }
 
 test "the examples" with scenarios {
