@@ -122,89 +122,80 @@ A child's name can't hold `#` or `/`, or be that of an earlier child of the same
 
 NOTES.md has the rules that must always hold, and the finer points.
 
-## What's proved, and what's tested
-**Proved of a whole run,** for every plan, and whenever packets, timers and crashes come:
-- An edit becomes permanent, or is handed to the report as surviving, only if its subtransaction and
-  every ancestor succeeded, and none of them ever failed or was canceled. That includes saved edits,
-  and children that going back undid. Nothing else changes a permanent revision
-  (`Outcome.keeps_only_successes`). That a subtransaction takes all of its steps before it succeeds
-  is only tested.
-- When a save is complete, the edits that the subtransaction has collected are on disk in their
-  vaults (`Worker.complete_save`). Each stays there through any crash, until its branch fails or is
-  canceled, or its vault votes or aborts (`Worker.keeps_saved_edits`). That it has collected every
-  edit, and that no other edit is saved, is only tested.
-- Work never builds on an edit of a failed branch, wherever that branch failed (`Worker.revise`).
-  For an orphan's work, that's only tested.
-- A vault undoes a branch only if it has failed or its parent has canceled it, and leaves its other
-  edits as they were (`Worker.undo_branch`). That the parent had cause to cancel it is only tested.
-- Going back to a save keeps the edits that the subtransaction had collected by then, and drops the
-  rest. Each child that has handed up an edit since is canceled. Its vault undoes the
-  subtransaction's unsaved edits and those of its later children, and no others (`Worker.go_back`).
-  It's only tested that it goes back when it should, that it goes to its latest save and not an
-  earlier one, and that its own undone edits never come back. So "no crash loses a saved edit" is
-  proved of the disk, but only tested of the change as a whole.
+## What's proved, and what's only tested
+The numbers are those of the rules in NOTES.md. A proof covers every plan and every timing of
+packets and crashes. Some are about one vault, or about the commit's rules taken alone, and then the
+code that joins those into a run is only tested. The tests run thousands of random plans and faults,
+and compare each run with a model that has one machine.
 
-**Proved of one vault:**
-- Canceling a branch restores each part to the revision that it had before the branch's edits, if
-  the vault had no other edit and no crash meanwhile (src/proofs/restoration.stet).
-- Going back leaves just the edits that were there at the save, less any unsaved ones that a crash
-  erased. This assumes that only the subtransaction and its later children have edited the vault
-  since, and that none of its own later edits was saved (src/proofs/restoration.stet).
-- A vault neither runs work nor holds a tentative edit for a branch that it knows has failed. It
-  runs nothing once it has been swept of orphans.
-- A vault votes yes only if it holds exactly the edits that it's asked about. A crash erases those
-  that it has neither saved nor voted for, so one that has lost a needed edit votes no.
-- A vault's permanent revisions change only when it commits, and then to the edits it voted for.
-- A crash makes a vault forget the results of its subtransactions, and erases those that were
-  running with no complete save. It still knows which it had started. No packet reaches it while
-  it's down.
-- From the deadline on, a vault that's up does no work: no subtransaction starts, edits, saves,
-  calls a child or finishes. It has either aborted and dropped its edits, or voted yes
-  (`Machine.undergo`). **After a yes, it may still hold the edits that it voted for,** until it
-  hears the decision.
-- A change that's undecided at the deadline is aborted for that reason, as soon as its own vault is
-  up. No decision is ever changed (`Machine.undergo`).
+**1. Only successful work becomes permanent.**
+- *Proved:* An edit becomes permanent only if its subtransaction and every ancestor succeeded, and
+  none was ever canceled. Nothing else changes a permanent revision
+  (`Outcome.keeps_only_successes`).
+- *Only tested:* A subtransaction takes all of its steps before it succeeds. Its own edits never
+  return once going back has undone them.
 
-**Proved of the commit's rules,** with any number of vaults, under any crashes, any deadline and any
-lost, late or repeated messages (src/proofs/agreement.stet):
-- If one vault has committed, every vault has its whole share of the surviving edits on disk, and
-  none has aborted.
-- No vault is asked to vote while any still takes work.
-- The rule for the deadline never has a vault go back on its yes while others may commit.
+**2. The change lands on every vault or on none.**
+- *Proved:* A decision never changes. Under the commit's rules, if one vault has committed, then
+  every vault has its whole share on disk and none has aborted (src/proofs/agreement.stet).
+- *Only tested:* A whole run keeps to those rules, and no edit is missing from the shares.
 
-The last two groups are about the real vault and coordinator rules, but the code that connects them
-in a run is only tested. So it isn't proved that a run lands on every vault or on none. These rest
-on tests:
-- Each vault is asked about the right edits, and its vote reaches the coordinator unchanged.
-- No vault gives up before the deadline, and one that has voted yes waits for the decision.
-- Crashes and the deadline come on time and in order, and a crash cancels a vault's timers.
+**3. A failed branch restores what its parent saw.**
+- *Proved:* Only an orphan can build on a failed branch's edit. A vault undoes a branch only if it
+  has failed, and then leaves the other edits alone. With no crash and no other edit meanwhile, that
+  restores each part's revision (`Worker.revise`, `Worker.undo_branch`,
+  src/proofs/restoration.stet).
+- *Only tested:* Work sees the right revisions in every other case, and so does an orphan. A parent
+  cancels a child only with cause.
 
-No proof says that a change ever commits, or that a run ends or never panics. **The following is
-only tested,** on thousands of random trees, saves, faults and timeouts. Each run is compared with a
-one-machine model (src/trials/model.tests), and its packets, timers and saves are watched
-(src/trials/observer.tests, src/trials/ledger.tests).
-- A change that should commit does, with all of its edits, after the right retries and alternatives.
-- Every edit builds on just the revisions that the model has, less any that a crash erased. When a
-  vault votes, it holds no orphan's edit.
-- A save asks just the vaults that hold its edits, and is complete as soon as all have confirmed. An
-  attempt goes back just when the rules say, and lists the children that it undid in order.
-- A vault reports just what became of an attempt, which is "lost" exactly when a crash erased it.
-  Every "no answer" follows a whole timeout of unanswered questions, which an outage or the network
-  explains.
-- A vault does nothing while it's down, and its timers from before a crash never ring. No packet
-  leaves or reaches one that's isolated, and work takes the time that the plan gives it.
-- Every vault learns the outcome, and a change aborts only for the reason that's printed.
-- A run with a deadline is the same as one without until then, and to the end if every vault already
-  has the outcome. Each vault then gives up or waits just as the rules say, and lists just the
-  subtransactions that it stopped (src/trials/with_deadline.tests).
+**4. A vault that lost needed work votes no.**
+- *Proved:* A vault votes yes only if it holds exactly the edits that it's asked about. A crash
+  erases those that it has neither saved nor voted for (`Vault.answer`, `Vault.crash`).
+- *Only tested:* It's asked about the right edits, and its vote arrives unchanged.
 
-It's only tested that a label stands for one attempt (src/report.tests), and that a vault learns of
-failures in the order that a packet lists them (src/known_failures.tests). Otherwise the plan reader, the
-network and the report are tested by examples. No proof is about time, but the scripts in test/ run
-long plans, long waits and many failures against a time limit.
+**5. Orphans are gone before the vote.**
+- *Proved:* A vault has no work and no tentative edit for a branch that it knows has failed, and
+  runs nothing once it's swept. Under the commit's rules, none is asked to vote while any takes work
+  (`Worker`, `Vault`, src/proofs/agreement.stet).
+- *Only tested:* Every orphan's edits are undone by the vote.
+
+**6. Every vault learns the outcome, and a change aborts only with cause.**
+- *Proved:* None of this is proved. No proof says that a change ever commits, or that a run ends or
+  never panics.
+- *Only tested:* A change that should commit does, after the right retries and alternatives. Any
+  other aborts for the reason that's printed, and every vault learns which.
+
+**7. No crash loses a saved edit.**
+- *Proved:* When a save is complete, the edits that the subtransaction has collected are on disk.
+  Each stays there until its branch fails, or its vault votes or aborts (`Worker.complete_save`,
+  `Worker.keeps_saved_edits`).
+- *Only tested:* It has collected every edit, no other edit is saved, and the change goes on to use
+  what was saved.
+
+**8. Going back restores the revisions at the save.**
+- *Proved:* The subtransaction keeps just the edits that it had then, and cancels each child that
+  has handed up an edit since. Its vault undoes just its unsaved edits and its later children's.
+  That leaves the vault's edits as they were at the save, less any that a crash erased, provided
+  that only the subtransaction and its later children have edited the vault since, and that it saved
+  none of its own later edits (`Worker.go_back`, src/proofs/restoration.stet).
+- *Only tested:* It goes back when it should, and to its latest save. The revisions are right in
+  every other case, and on the other vaults.
+
+**9. Nothing goes on after the deadline.**
+- *Proved:* Once the deadline has come, a vault that's up does no work, and has either aborted or
+  voted yes. An undecided change is aborted as soon as its own vault is up (`Machine.undergo`).
+- *Only tested:* The deadline comes on time, and changes nothing before that. A vault that has voted
+  yes waits for the decision.
+
+**10. A label stands for one attempt.**
+- *Proved:* None of this is proved.
+- *Only tested:* No two attempts of a random plan have the same label.
+
+Reading a plan, the network, the timing of outages and the printed report are only tested. So is
+speed, by the scripts in test/.
 
 ## Size
-100,000 subtransactions in a row take about a second, even if each one saves, fails or is retried.
+A row of 100,000 subtransactions takes about a second, even if each one saves, fails or is retried.
 So do 400,000 tries at one child, or a tree that's 1,000 deep, which needs 90 MB. Some shapes grow
 faster than the plan does:
 
@@ -224,3 +215,18 @@ per simulated day at the default `--timeout`, and ten times that at a tenth of i
 edits are waiting or attempts have failed. Each waiting parent adds to that: an hour's wait takes
 5 s below 50 parents. A deadline doesn't end the simulation: the outcome is still announced to a
 vault that's away until it's back, which takes about 20 s for the longest outage.
+
+## Where things are
+| To read about | Start at |
+|-|-|
+| what one server does with each packet, timer and crash | src/node.stet |
+| running and retrying subtransactions | src/worker.stet, src/saving.stet, src/going_back.stet |
+| a vault's edits, and the failures that it knows of | src/vault.stet, src/known_failures.stet |
+| the commit | src/coordinator.stet |
+| the simulated time and network | src/simulation.stet, src/network.stet |
+| the proofs | the claims on those rules, and src/proofs/ |
+| examples of a subject | the .tests file in src/ that's named for it |
+| the random runs and their model | src/trials/ |
+| runs of the built program | test/, whose scripts share test/helpers.sh |
+
+A change has to pass `stet prove --thorough`, and then `stet test --thorough --scripts`.
