@@ -148,11 +148,13 @@ pub fn Node.restart(edit self, is_past_deadline: Bool, edit out: Outbox) {
   claim if is_past_deadline { @has_met_deadline(old self, old out.history, out.history) }
 
   out.note(:restarted)
-  if is_past_deadline { return @give_up(:restart(true), edit out) }
+  if is_past_deadline { return @give_up(:restart(is_past_deadline), edit out) }
 
   change_goes_on = @worker.is_running(Attempt.root())
   @worker.restart(edit out)
-  if @coordinator is not none and not change_goes_on { @coordinate(:restart(false), edit out) }
+  if @coordinator is not none and not change_goes_on {
+    @coordinate(:restart(is_past_deadline), edit out)
+  }
 }
 
 // The deadline comes while the node is up.
