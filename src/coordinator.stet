@@ -74,8 +74,6 @@ pub fn Coordinator.hear_failure(edit self) {
 
 pub fn Coordinator.has_decided(self) -> Bool { @phase is :decided(_) }
 
-pub fn Coordinator.has_aborted(self) -> Bool { @phase is :decided(:abort(_)) }
-
 pub fn Coordinator.has_committed(self) -> Bool { @phase is :decided(:commit(_)) }
 
 // An undecided change aborts at the deadline, however many votes are in. A decision stands.

@@ -134,9 +134,8 @@ pub fn Cluster.restart_coordinator(edit self) { @coordinator.restart() }
 pub fn Cluster.pass_deadline_at_vault(edit self, id: Size, is_home: Bool) {
   require id < @vaults.size
 
-  if @vaults[id].gives_up_at_deadline(knows_of_abort: is_home and @coordinator.has_aborted()) {
-    _ = @vaults[id].answer(:abort)
-  }
+  knows_of_abort = is_home and @coordinator.phase is :decided(:abort(_))
+  if @vaults[id].gives_up_at_deadline(knows_of_abort) { _ = @vaults[id].answer(:abort) }
 }
 
 pub fn Cluster.pass_deadline_at_coordinator(edit self) { @coordinator.pass_deadline() }
