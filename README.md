@@ -151,7 +151,8 @@ and compare each run with a model that has one machine.
 **4. A vault that lost needed work votes no.**
 - *Proved:* A vault votes yes only if it holds exactly the edits that it's asked about. A crash
   erases those that it has neither saved nor voted for (`Vault.answer`, `Vault.crash`).
-- *Only tested:* It's asked about the right edits, and its vote arrives unchanged.
+- *Only tested:* It's asked about the right edits, and its vote arrives unchanged. Losing only a
+  failed branch's edits doesn't cause a no.
 
 **5. Orphans are gone before the vote.**
 - *Proved:* A vault has no work and no tentative edit for a branch that it knows has failed, and
@@ -176,16 +177,16 @@ and compare each run with a model that has one machine.
 - *Proved:* The subtransaction keeps just the edits that it had then, and cancels each child that
   has handed up an edit since. Its vault undoes just its unsaved edits and its later children's.
   That leaves the vault's edits as they were at the save, less any that a crash erased, provided
-  that only the subtransaction and its later children have edited the vault since, and that it saved
-  none of its own later edits (`Worker.go_back`, src/proofs/restoration.stet).
+  that only the subtransaction and its later children have edited the vault since, and that none of
+  its own later edits was saved (`Worker.go_back`, src/proofs/restoration.stet).
 - *Only tested:* It goes back when it should, and to its latest save. The revisions are right in
   every other case, and on the other vaults.
 
 **9. Nothing goes on after the deadline.**
 - *Proved:* Once the deadline has come, a vault that's up does no work, and has either aborted or
   voted yes. An undecided change is aborted as soon as its own vault is up (`Machine.undergo`).
-- *Only tested:* The deadline comes on time, and changes nothing before that. A vault that has voted
-  yes waits for the decision.
+- *Only tested:* The deadline comes on time, and changes nothing before that, or at all if every
+  vault already has the outcome. A vault that has voted yes waits for the decision.
 
 **10. A label stands for one attempt.**
 - *Proved:* None of this is proved.
