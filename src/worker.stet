@@ -137,13 +137,12 @@ fn Worker.revise(edit self, attempt: Attempt, part: Str, design: Str, edit out: 
   claim @has_led(old out.history, out.history)
   claim @is_at_work(attempt) and @running[attempt].next_step == (old @running)[attempt].next_step
 
-  // This is where proofs/failure_news.stet is used: work that's no orphan has heard of every
-  // failure.
   prove every branch: Attempt {
     if not is_orphan(out.history, attempt) and out.history.has_failed(branch) {
       @vault.failures.covers(branch)
     }
   } by {
+    // This is the reason: news of a failure is never late for work that's no orphan.
     work_has_heard(out.history, attempt, branch)
   }
 
